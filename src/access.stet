@@ -1,27 +1,62 @@
 // Who is calling, and which rows they may reach. A statement takes each table from one of these
 // functions, and the library adds the factory's condition, so a handler can't forget it.
 
+import json { Json }
 import keys
-import sql
+import sql { Row }
 import server/auth
-import server/http
+import server/db { Tx }
+import server/http { SignedIn }
+import server/owned
 import server/row_ids
 import server/tables
+import server/verbs
 
 // ## Callers
 
 // The integrator sets up factories and their accounts, and belongs to none of them.
 pub type Integrator = http.Staff<Text>
 
+const member_rank = 0
 pub const integrator_rank = 1
 const integrator_id: Str = "0"  // Accounts are numbered from 1.
 
+data TokenOwner is Row { id: Int }
+
+// The integrator's token is a setting. Every other is stored, as its hash.
 pub fn sign_in(request: http.SignInRequest, admin_token: keys.Key) -> auth.SignIn<Text> {
   proof = auth.verify_key("ADMIN_TOKEN", request.bearer(), admin_token) catch e {
     return auth.key_unavailable(e)
   }
 
-  auth.by_proof_lookup(proof, _ => :found(copy integrator_id, integrator_rank))
+  if proof is not none {
+    return auth.by_proof_lookup(proof, _ => :found(copy integrator_id, integrator_rank))
+  }
+
+  auth.by_hash(request.bearer(), hash => {
+    owner = Accounts.whole().find_by_token<TokenOwner>("token_hash", hash) else return :unknown
+    :found("{owner.id}", member_rank)
+  })
+}
+
+pub type Role = engineer | operator | supplier
+pub Role is Json
+pub Role is Row
+
+data Membership is Row { id: Int, role: Role }
+pub data InFactory { factory: Int }
+
+// Someone who has an account at the factory in the path.
+pub check Member { factory: owned.TenantOf<FactoryTenant>, pub readonly id: Int, role: Role }
+
+pub Member is verbs.Caller<Text> {
+  checks = ["member"]
+
+  // In a change this locks the factory, so what a handler reads stays true until it commits.
+  fn admit(take by: SignedIn<Text>, given: InFactory, edit tx: Tx) -> Member {
+    (factory, account) = Accounts.admit_in(edit tx, by.owner(), "{given.factory}")
+    Member { factory, id: account.id, role: account.role }
+  }
 }
 
 // ## Tables
@@ -44,4 +79,28 @@ pub Factories is row_ids.Table {
 
 pub fn all_factories(integrator: Integrator) -> sql.Writable<Factories, sql.Everyone> {
   Factories.whole().for_staff(integrator)
+}
+
+pub fn own_factory(member: Member) -> sql.Rows<Factories> { Factories.readable(member.factory) }
+
+pub type Accounts {}
+
+Accounts is tables.OfTenant {
+  Tenant = FactoryTenant
+  name = "account"
+  tenant_column = "factory_id"
+}
+
+Accounts is tables.Admits {
+  Row = Membership
+  member_column = "id"
+}
+
+pub Accounts is row_ids.Table {
+  Key = Int
+  fn column() -> row_ids.Column { Accounts.whole().ids_in("id") }
+}
+
+pub fn all_accounts(integrator: Integrator) -> sql.Writable<Accounts, sql.Everyone> {
+  Accounts.whole().for_staff(integrator)
 }

@@ -14,5 +14,17 @@ pub Migrations is db.Schema {
       "create_factory",
       "create table factory (id bigserial primary key, name text not null)",
     ),
+    db.step(
+      "create_account",
+      """
+        create table account (
+          id bigserial primary key,
+          factory_id bigint not null references factory,
+          name text not null,
+          role text not null check (role in ('engineer', 'operator', 'supplier')),
+          token_hash bytea unique,
+          unique (factory_id, id))
+        """,
+    ),
   ]
 }

@@ -1,18 +1,22 @@
 // The integrator sets up factories.
 import json { Json }
 import sql { Row }
-import server/db { Tx }
+import server/db { Page, Tx }
 import server/http { Created }
 import server/row
 import server/row_ids { Id }
 import server/verbs { Verbs }
-import ./access { Factories, Integrator }
-import ./inputs { Name }
+import ./access { Factories, Integrator, Member }
+import ./inputs { Name, Paging }
 
-pub fn add_routes(edit router: http.Router<Text>) { router.change("POST /factories", add_factory) }
+pub fn add_routes(edit router: http.Router<Text>) {
+  router.change("POST /factories", add_factory)
+  router.read("GET /factories", list_factories)
+  router.query("GET /factories/:factory", show_factory)
+}
 
 data NewFactory is Json { name: Name }
-data Factory is Json, Row { id: Id<Factories>, name: Text }
+pub data Factory is Json, Row { id: Id<Factories>, name: Text }
 
 fn add_factory(integrator: Integrator, edit tx: Tx, new: NewFactory) -> Created<Factory> {
   Created(
@@ -22,4 +26,12 @@ fn add_factory(integrator: Integrator, edit tx: Tx, new: NewFactory) -> Created<
       )
     )
   )
+}
+
+fn list_factories(integrator: Integrator, paging: Paging) -> Page<Factory> {
+  db.page<Factory>(access.all_factories(integrator), "id", paging.page())
+}
+
+fn show_factory(member: Member, edit tx: Tx) -> Factory {
+  row.required(tx.one<Factory>("select * from {access.own_factory(member)}"))
 }

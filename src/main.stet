@@ -9,11 +9,13 @@ import server/config
 import server/db { Db }
 import server/http
 import ./access
+import ./accounts
 import ./database
 import ./factories
 
 fn add_routes(edit router: http.Router<Text>) {
   factories.add_routes(edit router)
+  accounts.add_routes(edit router)
   router.health("/healthz", () => true)
 }
 

@@ -1,5 +1,6 @@
 // Helpers for tests that run the real server beside an empty database, on a simulated network and
 // clock.
+import json
 import keys { FakeKeys }
 import server/db { Schema }
 import server/scenarios { TestClient, as_user }
@@ -21,3 +22,28 @@ pub fn with_token(name: Str, token: Str) -> TestClient {
 }
 
 pub fn integrator() -> TestClient { with_token("integrator", admin_token) }
+
+// Returns the account's id, and a client that's signed in to it.
+pub fn add_account(factory_id: Int, name: Str, role: Str) -> (Int, TestClient) {
+  body = json.object().put("factory_id", factory_id).put("name", name).put("role", role).finish()
+  id = integrator().post("/accounts", body).int_at("id")
+  (id, with_token(name, integrator().post("/accounts/{id}/token", "").text_at("token")))
+}
+
+// A factory with one account in each role.
+pub data TestFactory {
+  id: Int,
+  path: Text,
+  engineer: TestClient,
+  operator: TestClient,
+  supplier: TestClient,
+  supplier_id: Int,
+}
+
+pub fn add_factory(name: Str = "North") -> TestFactory {
+  id = integrator().post("/factories", json.object().put("name", name).finish()).int_at("id")
+  (_, engineer) = add_account(id, "{name} engineer", "engineer")
+  (_, operator) = add_account(id, "{name} operator", "operator")
+  (supplier_id, supplier) = add_account(id, "{name} supplier", "supplier")
+  TestFactory { id, path: "/factories/{id}", engineer, operator, supplier, supplier_id }
+}
