@@ -1,6 +1,7 @@
 // Who is calling, and which rows they may reach. A statement takes each table from one of these
 // functions, and the library adds the factory's condition, so a handler can't forget it.
 
+import error
 import json { Json }
 import keys
 import sql { Row }
@@ -59,6 +60,19 @@ pub Member is verbs.Caller<Text> {
   }
 }
 
+// A production engineer, who decides what loops and cards the factory has.
+pub check Engineer { pub readonly member: Member }
+
+pub Engineer is verbs.Caller<Text> {
+  checks = ["member", "engineer"]
+
+  fn admit(take by: SignedIn<Text>, given: InFactory, edit tx: Tx) -> Engineer {
+    member = Member.admit(by, given, edit tx)
+    if member.role != :engineer { fail error.forbidden("only an engineer may do that") }
+    Engineer { member }
+  }
+}
+
 // ## Tables
 
 pub type FactoryTenant {}
@@ -103,4 +117,33 @@ pub Accounts is row_ids.Table {
 
 pub fn all_accounts(integrator: Integrator) -> sql.Writable<Accounts, sql.Everyone> {
   Accounts.whole().for_staff(integrator)
+}
+
+// Whether the account is a supplier to the engineer's factory.
+pub fn is_supplier(engineer: Engineer, edit tx: Tx, account_id: Int) -> Bool {
+  account = tx.find<Membership>(Accounts.readable(engineer.member.factory), account_id)
+  account?.role == :supplier
+}
+
+pub type Loops {}
+
+Loops is tables.OfTenant {
+  Tenant = FactoryTenant
+  name = "parts_loop"
+  tenant_column = "factory_id"
+}
+
+pub Loops is row_ids.Table {
+  Key = Int
+  fn column() -> row_ids.Column { Loops.whole().ids_in("id") }
+}
+
+// A supplier sees the loops that it supplies, and everyone else sees all of their factory's.
+pub fn loops(member: Member) -> sql.Rows<Loops> {
+  rows = Loops.readable(member.factory)
+  if member.role == :supplier { rows.where("supplier_id = {member.id}") } else { rows }
+}
+
+pub fn editable_loops(engineer: Engineer) -> sql.Writable<Loops> {
+  Loops.writable(engineer.member.factory)
 }

@@ -26,5 +26,20 @@ pub Migrations is db.Schema {
           unique (factory_id, id))
         """,
     ),
+    db.step(
+      "create_parts_loop",
+      """
+        create table parts_loop (
+          id bigserial primary key,
+          factory_id bigint not null references factory,
+          part text not null,
+          station text not null,
+          parts_per_bin bigint not null check (parts_per_bin > 0),
+          supplier_id bigint,
+          foreign key (factory_id, supplier_id) references account (factory_id, id),
+          unique (factory_id, id),
+          constraint one_loop_per_part_and_station unique (factory_id, part, station))
+        """,
+    ),
   ]
 }

@@ -12,10 +12,12 @@ import ./access
 import ./accounts
 import ./database
 import ./factories
+import ./loops
 
 fn add_routes(edit router: http.Router<Text>) {
   factories.add_routes(edit router)
   accounts.add_routes(edit router)
+  loops.add_routes(edit router)
   router.health("/healthz", () => true)
 }
 

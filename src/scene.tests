@@ -3,7 +3,7 @@
 import json
 import keys { FakeKeys }
 import server/db { Schema }
-import server/scenarios { TestClient, as_user }
+import server/scenarios { Reply, TestClient, as_user }
 import server/test_db
 import ./database
 import ./main as service
@@ -46,4 +46,22 @@ pub fn add_factory(name: Str = "North") -> TestFactory {
   (_, operator) = add_account(id, "{name} operator", "operator")
   (supplier_id, supplier) = add_account(id, "{name} supplier", "supplier")
   TestFactory { id, path: "/factories/{id}", engineer, operator, supplier, supplier_id }
+}
+
+pub data TestLoop { factory: TestFactory, id: Int, path: Text }
+
+// The loop has 50 parts in a bin, and the factory's supplier refills them.
+pub fn TestFactory.add_loop(self, part: Str = "bolts") -> TestLoop {
+  body = json.object()
+    .put("part", part)
+    .put("station", "Press 1")
+    .put("parts_per_bin", 50)
+    .put("supplier_id", @supplier_id)
+    .finish()
+  id = @engineer.post("{@path}/loops", body).int_at("id")
+  TestLoop { factory: self, id, path: "{@path}/loops/{id}" }
+}
+
+pub fn TestLoop.set(self, setting: Str, value: Int) -> Reply {
+  @factory.engineer.patch(@path, json.object().put(setting, value).finish())
 }

@@ -1,0 +1,27 @@
+import keys { KeyChecks }
+import server/access_test { Customer }
+import server/scenarios
+import ./scene { add_factory, integrator, test_keys, with_server }
+
+with scenarios, Keys, KeyChecks = test_keys()
+
+fn set_up_factory(name: Str) -> Customer {
+  factory = add_factory(name)
+  bolts = factory.add_loop("{name} bolts")
+  _ = factory.add_loop("{name} nuts")
+  _ = bolts.set("supplier_id", factory.supplier_id)
+
+  engineers_only = "POST PATCH /factories/:factory/*"
+  Customer {
+    people: [factory.engineer, factory.operator, factory.supplier],
+    staff: [integrator()],
+    staff_only: ["/factories", "/accounts/*"],
+    refused: [(factory.operator, engineers_only), (factory.supplier, engineers_only)],
+  }
+}
+
+// This finds each route by itself, including any that's added later.
+test "each route keeps factories apart, and roles to their own work" {
+  set_time_limit(10m)
+  access_test.run(with_server, set_up_factory)
+}

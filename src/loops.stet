@@ -1,0 +1,65 @@
+// A loop carries one part, in bins of one size, between a supplier and a station on the line.
+import error
+import format
+import json { Json }
+import sql { Row }
+import server/db { Page, Tx }
+import server/http { Created }
+import server/row
+import server/row_ids { Id }
+import server/verbs { Verbs }
+import ./access { Engineer, Loops, Member }
+import ./inputs { Name, Paging }
+
+pub fn add_routes(edit router: http.Router<Text>) {
+  router.change("POST /factories/:factory/loops", add_loop)
+  router.query("GET /factories/:factory/loops", list_loops)
+  router.query("GET /factories/:factory/loops/:id", find)
+  router.change("PATCH /factories/:factory/loops/:id", change_loop)
+}
+
+pub type PartsPerBin = Int where 1 <= it <= 1_000_000_000
+
+// What an engineer says about a loop.
+pub data Settings is Json, Row {
+  part: Name,
+  station: Name,
+  parts_per_bin: PartsPerBin,
+  supplier_id: Int? = none,  // With no supplier, the factory's own people refill the bins.
+}
+
+pub data Loop is Json, Row { id: Id<Loops>, settings: format.Flat<Settings> }
+pub Loop is row_ids.Searchable { skip settings }
+
+fn add_loop(engineer: Engineer, edit tx: Tx, new: Settings) -> Created<Loop> {
+  check_supplier(engineer, edit tx, new)
+  Created(row.required(tx.execute_one<Loop>("""
+    insert into {access.editable_loops(engineer)} (part, station, parts_per_bin, supplier_id)
+    values ({new.part}, {new.station}, {new.parts_per_bin}, {new.supplier_id})
+    returning *
+    """)))
+}
+
+fn check_supplier(engineer: Engineer, edit tx: Tx, settings: Settings) {
+  if settings.supplier_id is some(id) and not access.is_supplier(engineer, edit tx, id) {
+    fail error.with_field(error.bad_request("isn't one of this factory's suppliers"), "supplier_id")
+  }
+}
+
+fn list_loops(member: Member, edit tx: Tx, paging: Paging) -> Page<Loop> {
+  tx.page<Loop>(access.loops(member), "id", paging.page())
+}
+
+// Fails with 404 unless the member may see the loop.
+pub fn find(member: Member, edit tx: Tx, id: Int) -> Loop {
+  error.found(tx.find<Loop>(access.loops(member), id))
+}
+
+fn change_loop(engineer: Engineer, edit tx: Tx, id: Int, patch: http.Patch<Settings>) -> Loop {
+  before = find(engineer.member, edit tx, id)
+  settings = patch.applied_to(before.settings.value)
+  check_supplier(engineer, edit tx, settings)
+  after = Loop { id: before.id, settings: format.Flat(settings) }
+  tx.save(access.editable_loops(engineer), before, after)
+  after
+}

@@ -1,0 +1,46 @@
+import keys { KeyChecks }
+import server/scenarios
+import ./scene { add_account, add_factory, test_keys, with_server }
+
+with scenarios, Keys, KeyChecks = test_keys()
+
+test "an engineer sets up one loop for each part and station" {
+  with_server(() => {
+    factory = add_factory()
+    (path, body) = ("{factory.path}/loops", `{"part":"M8","station":"A","parts_per_bin":50}`)
+    expect factory.operator.post(path, body).status() == 403
+    expect factory.engineer.post(path, body.replace("50", "0")).status() == 400
+    expect factory.engineer.post(path, body).status() == 201
+    expect factory.engineer.post(path, body).status() == 409
+    expect factory.operator.get(path).int_at("items.0.parts_per_bin") == 50
+  })
+}
+
+test "a supplier sees a loop only while it supplies it" {
+  with_server(() => {
+    factory = add_factory()
+    (rival_id, rival) = add_account(factory.id, "Rival", "supplier")
+    bolts = factory.add_loop()
+    expect factory.supplier.get(bolts.path).status() == 200
+    expect rival.get(bolts.path).status() == 404
+    expect rival.get("{factory.path}/loops").int_at("items.size") == 0
+
+    expect bolts.set("supplier_id", rival_id).text_at("part") == "bolts"
+    expect factory.supplier.get(bolts.path).status() == 404
+    expect rival.get(bolts.path).status() == 200
+
+    expect factory.engineer.patch(bolts.path, `{"supplier_id":null}`).status() == 200
+    expect rival.get(bolts.path).status() == 404
+  })
+}
+
+test "a loop's supplier is one of its own factory's suppliers" {
+  with_server(() => {
+    (north, south) = (add_factory("North"), add_factory("South"))
+    (operator_id, _) = add_account(north.id, "Olga", "operator")
+    bolts = north.add_loop()
+    for id in [south.supplier_id, operator_id, 999] {
+      expect bolts.set("supplier_id", id).status() == 400
+    }
+  })
+}
