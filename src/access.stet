@@ -147,3 +147,35 @@ pub fn loops(member: Member) -> sql.Rows<Loops> {
 pub fn editable_loops(engineer: Engineer) -> sql.Writable<Loops> {
   Loops.writable(engineer.member.factory)
 }
+
+pub type Cards {}
+
+Cards is tables.OfTenant {
+  Tenant = FactoryTenant
+  name = "card"
+  tenant_column = "factory_id"
+  fixed = ["loop_id", "code"]
+}
+
+pub Cards is row_ids.Table {
+  Key = Int
+  fn column() -> row_ids.Column { Cards.whole().ids_in("id") }
+}
+
+// A loop's cards and refills are for whoever may see the loop, since scanning changes them.
+pub fn cards(member: Member) -> sql.Writable<Cards> {
+  Cards.writable(member.factory).restrict_to("loop_id in (select id from {loops(member)})")
+}
+
+pub type Refills {}
+
+Refills is tables.OfTenant {
+  Tenant = FactoryTenant
+  name = "refill"
+  tenant_column = "factory_id"
+  mentions = ["card_code"]  // Access goes by its loop, which is its card's.
+}
+
+pub fn refills(member: Member) -> sql.Writable<Refills> {
+  Refills.writable(member.factory).restrict_to("loop_id in (select id from {loops(member)})")
+}

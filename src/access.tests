@@ -10,6 +10,8 @@ fn set_up_factory(name: Str) -> Customer {
   bolts = factory.add_loop("{name} bolts")
   _ = factory.add_loop("{name} nuts")
   _ = bolts.set("supplier_id", factory.supplier_id)
+  _ = bolts.add_card("{name}-full")
+  _ = bolts.add_card("{name}-empty", "emptied")
 
   engineers_only = "POST PATCH /factories/:factory/*"
   Customer {

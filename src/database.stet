@@ -1,5 +1,6 @@
 // The tables, and the rules that the database keeps whichever route writes.
 import server/db
+import server/db_rules
 import server/idempotency_sql
 
 pub type Migrations {}
@@ -39,6 +40,58 @@ pub Migrations is db.Schema {
           foreign key (factory_id, supplier_id) references account (factory_id, id),
           unique (factory_id, id),
           constraint one_loop_per_part_and_station unique (factory_id, part, station))
+        """,
+    ),
+    db.step(
+      "create_card",
+      """
+        create table card (
+          id bigserial primary key,
+          factory_id bigint not null references factory,
+          loop_id bigint not null,
+          code text not null,
+          stage text not null check (stage in ('emptied', 'collected', 'filled', 'delivered')),
+          since timestamptz not null,
+          is_retired boolean not null default false,
+          foreign key (factory_id, loop_id) references parts_loop (factory_id, id),
+          unique (factory_id, code),
+          constraint retired_empty check (not is_retired or stage in ('emptied', 'collected')));
+        create index card_by_loop on card (factory_id, loop_id, id)
+        """,
+    ),
+    db.step(
+      "create_refill",
+      """
+        create table refill (
+          id bigserial primary key,
+          factory_id bigint not null references factory,
+          loop_id bigint not null,
+          card_code text not null,
+          is_first_fill boolean not null,
+          emptied_at timestamptz not null,
+          collected_at timestamptz check (collected_at >= emptied_at),
+          filled_at timestamptz check (filled_at >= greatest(emptied_at, collected_at)),
+          delivered_at timestamptz
+            check (delivered_at >= greatest(emptied_at, collected_at, filled_at)),
+          canceled_at timestamptz check (canceled_at is null or delivered_at is null),
+          status text not null generated always as (case
+            when delivered_at is not null then 'delivered'
+            when canceled_at is not null then 'canceled'
+            else 'open' end) stored,
+          foreign key (factory_id, loop_id) references parts_loop (factory_id, id),
+          foreign key (factory_id, card_code) references card (factory_id, code));
+        create unique index one_open_refill on refill (factory_id, card_code) where status = 'open';
+        create index refill_by_status on refill (factory_id, status, id);
+        create index refill_by_loop on refill (factory_id, loop_id, id)
+        """,
+    ),
+    db_rules.always(
+      "bin_away_has_refill",
+      "card",
+      """
+        (not is_retired and stage <> 'delivered') = exists (
+          select 1 from refill
+          where factory_id = card.factory_id and card_code = card.code and status = 'open')
         """,
     ),
   ]

@@ -1,4 +1,5 @@
 // Inputs that several routes share.
+import error
 import server/owned
 
 pub type Name = Text
@@ -6,3 +7,13 @@ pub type Name = Text
 
 // A list's `after` and `limit`, from the query string.
 pub type Paging = owned.Wanted<200>
+
+// How far a caller's clock may be ahead of ours.
+const clock_tolerance = 1m
+
+// A card that had moved in the future would ignore every scan until then.
+pub fn check_not_in_future(field: Str, at: Moment) {
+  if at > Clock.now() + clock_tolerance {
+    fail error.with_field(error.bad_request("is in the future"), field)
+  }
+}

@@ -10,14 +10,18 @@ import server/db { Db }
 import server/http
 import ./access
 import ./accounts
+import ./cards
 import ./database
 import ./factories
 import ./loops
+import ./refills
 
 fn add_routes(edit router: http.Router<Text>) {
   factories.add_routes(edit router)
   accounts.add_routes(edit router)
   loops.add_routes(edit router)
+  cards.add_routes(edit router)
+  refills.add_routes(edit router)
   router.health("/healthz", () => true)
 }
 

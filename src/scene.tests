@@ -65,3 +65,27 @@ pub fn TestFactory.add_loop(self, part: Str = "bolts") -> TestLoop {
 pub fn TestLoop.set(self, setting: Str, value: Int) -> Reply {
   @factory.engineer.patch(@path, json.object().put(setting, value).finish())
 }
+
+// Tests date their scans in minutes from a week before the scene begins.
+pub fn minute(n: Int) -> Moment { Moment.from_seconds(1_803_286_800) + n * 1m }
+
+pub fn TestLoop.add_card(self, code: Str, stage: Str = "delivered") -> Reply {
+  body = json.object().put("code", code).put("stage", stage).put("since", minute(0)).finish()
+  @factory.engineer.post("{@path}/cards", body)
+}
+
+// Reads a path under the factory's, as its engineer.
+pub fn TestFactory.get(self, path: Str) -> Reply { @engineer.get("{@path}/{path}") }
+
+// Returns one field of each item on a page.
+pub fn column(page: Reply, field: Str) -> List<Text> {
+  List.filled_by(page.int_at("items.size"), i => page.text_at("items.{i}.{field}"))
+}
+
+// Returns the codes of the cards that match a query.
+pub fn TestFactory.cards(self, query: Str) -> List<Text> { column(@get("cards?{query}"), "code") }
+
+// Returns the card's code for each refill that matches a query.
+pub fn TestFactory.refilled(self, query: Str) -> List<Text> {
+  column(@get("refills?{query}"), "card_code")
+}

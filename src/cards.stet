@@ -1,0 +1,69 @@
+// A card identifies one bin, and belongs to one loop for life.
+import error
+import format
+import json { Json }
+import sql { Row }
+import server/db { Page, Tx }
+import server/http { Created }
+import server/row_ids { Id }
+import server/verbs { Verbs }
+import ./access { Cards, Engineer, Member }
+import ./inputs { Paging }
+import ./kanban { Stage, State }
+import ./loops
+import ./refills
+
+pub fn add_routes(edit router: http.Router<Text>) {
+  router.change("POST /factories/:factory/loops/:id/cards", add_card)
+  router.query("GET /factories/:factory/cards", list_cards)
+  router.query("GET /factories/:factory/cards/:code", find)
+}
+
+// What's printed on a card. It goes in a path as it is.
+pub type Code = Text
+  where 1 <= it.size <= 64 and it.bytes.all(c => is_code_byte(c)),
+    "must be 1 to 64 letters, digits, hyphens or underscores"
+
+fn is_code_byte(c: u8) -> Bool { c.is_letter() or c.is_digit() or c is '-' | '_' }
+
+pub data Card is Json, Row { id: Id<Cards>, code: Text, loop_id: Int, state: format.Flat<State> }
+
+table FirstStage | stage: Stage {
+  emptied        | :emptied
+  delivered      | :delivered
+}
+
+data NewCard is Json { code: Code, stage: FirstStage, since: Moment? = none }
+
+// A card joins on a full bin at the line, or on an empty one, whose first fill is ordered at once.
+fn add_card(engineer: Engineer, edit tx: Tx, id: Int, new: NewCard) -> Created<Card> {
+  home = loops.find(engineer.member, edit tx, id)
+  since = new.since else Clock.now()
+  inputs.check_not_in_future("since", since)
+  card = tx.execute_one<Card>("""
+    insert into {access.cards(engineer.member)} (loop_id, code, stage, since)
+    values ({home.id}, {new.code}, {new.stage.stage}, {since})
+    on conflict (factory_id, code) do nothing returning *
+    """)
+    else fail error.conflict("a card already has that code", code: "code_taken")
+
+  if new.stage == :emptied {
+    refills.order(engineer.member, edit tx, card, is_first_fill: true)
+  }
+
+  Created(card)
+}
+
+data Filter is http.Query { loop_id: Int? = none, stage: Stage? = none }
+
+fn list_cards(member: Member, edit tx: Tx, filter: Filter, paging: Paging) -> Page<Card> {
+  var rows = access.cards(member)
+  if filter.loop_id is some(id) { rows = rows.where("loop_id = {id}") }
+  if filter.stage is some(stage) { rows = rows.where("stage = {stage}") }
+  tx.page<Card>(rows, "id", paging.page())
+}
+
+// Fails with 404 unless the member may see the card.
+pub fn find(member: Member, edit tx: Tx, code: Code) -> Card {
+  error.found(tx.one<Card>("select * from {access.cards(member)} where code = {code}"))
+}

@@ -1,0 +1,53 @@
+import keys { KeyChecks }
+import server/scenarios
+import ./scene { add_account, add_factory, test_keys, with_server }
+
+with scenarios, Keys, KeyChecks = test_keys()
+
+test "a new card orders a refill only if its bin is empty" {
+  with_server(() => {
+    bolts = add_factory().add_loop()
+    expect bolts.add_card("full").text_at("stage") == "delivered"
+    expect bolts.add_card("empty", "emptied").text_at("stage") == "emptied"
+    expect bolts.factory.refilled("status=open") == ["empty"]
+    expect bolts.factory.get("refills").json_at("items.0.is_first_fill") == "true"
+  })
+}
+
+test "a code names one card in its factory" {
+  with_server(() => {
+    (north, south) = (add_factory("North"), add_factory("South"))
+    expect north.add_loop("bolts").add_card("A").status() == 201
+    expect north.add_loop("nuts").add_card("A", "emptied").text_at("code") == "code_taken"
+    expect south.add_loop().add_card("A").status() == 201
+    expect north.refilled("") == []
+  })
+}
+
+test "a card with a bad code, stage or time is refused" {
+  with_server(() => {
+    bolts = add_factory().add_loop()
+    for code in ["", "a/b", "é"] { expect bolts.add_card(code).text_at("field") == "code" }
+    expect bolts.add_card("A", "filled").text_at("field") == "stage"
+    body = `{"code":"A","stage":"delivered","since":"2099-01-01T00:00:00Z"}`
+    expect bolts.factory.engineer.post("{bolts.path}/cards", body).text_at("field") == "since"
+  })
+}
+
+test "cards and refills are listed by loop, and hidden from other suppliers" {
+  with_server(() => {
+    factory = add_factory()
+    (bolts, nuts) = (factory.add_loop("bolts"), factory.add_loop("nuts"))
+    (rival_id, _) = add_account(factory.id, "Rival", "supplier")
+    _ = nuts.set("supplier_id", rival_id)
+    _ = bolts.add_card("B")
+    _ = nuts.add_card("N", "emptied")
+    expect factory.cards("loop_id={nuts.id}") == ["N"] and factory.cards("stage=delivered") == ["B"]
+    expect factory.refilled("loop_id={bolts.id}") == []
+
+    expect factory.supplier.get("{factory.path}/cards/B").status() == 200
+    expect factory.supplier.get("{factory.path}/cards/N").status() == 404
+    expect factory.supplier.get("{factory.path}/cards").int_at("items.size") == 1
+    expect factory.supplier.get("{factory.path}/refills").int_at("items.size") == 0
+  })
+}

@@ -1,0 +1,47 @@
+// A refill is the order for one bin of parts, and the record of the trip that the bin then makes.
+import json { Json }
+import sql { Row }
+import server/db { Page, Tx }
+import server/http
+import server/verbs { Verbs }
+import ./access { Member }
+import ./cards { Card }
+import ./inputs { Paging }
+
+pub fn add_routes(edit router: http.Router<Text>) {
+  router.query("GET /factories/:factory/refills", list_refills)
+}
+
+type Status = open | delivered | canceled
+Status is Json
+Status is Row
+
+data Refill is Json, Row {
+  id: Int,
+  loop_id: Int,
+  card_code: Text,
+  status: Status,
+  is_first_fill: Bool,  // It's for a new card, so no parts were consumed to order it.
+  emptied_at: Moment,
+  collected_at: Moment?,
+  filled_at: Moment?,
+  delivered_at: Moment?,
+  canceled_at: Moment?,
+}
+
+data Filter is http.Query { loop_id: Int? = none, status: Status? = none }
+
+fn list_refills(member: Member, edit tx: Tx, filter: Filter, paging: Paging) -> Page<Refill> {
+  var rows = access.refills(member)
+  if filter.loop_id is some(id) { rows = rows.where("loop_id = {id}") }
+  if filter.status is some(status) { rows = rows.where("status = {status}") }
+  tx.page<Refill>(rows, "id", paging.page())
+}
+
+// Orders a refill for a card that has just reached `emptied`.
+pub fn order(member: Member, edit tx: Tx, card: Card, is_first_fill: Bool = false) {
+  tx.execute("""
+    insert into {access.refills(member)} (loop_id, card_code, is_first_fill, emptied_at)
+    values ({card.loop_id}, {card.code}, {is_first_fill}, {card.state.value.since})
+    """)
+}
