@@ -12,6 +12,7 @@ import server/owned
 import server/row_ids
 import server/tables
 import server/verbs
+import ./kanban { Stage }
 
 // ## Callers
 
@@ -57,6 +58,13 @@ pub Member is verbs.Caller<Text> {
   fn admit(take by: SignedIn<Text>, given: InFactory, edit tx: Tx) -> Member {
     (factory, account) = Accounts.admit_in(edit tx, by.owner(), "{given.factory}")
     Member { factory, id: account.id, role: account.role }
+  }
+}
+
+// Emptying a bin orders a refill, which a supplier mustn't be able to order from itself.
+pub fn Member.check_may_scan(self, stage: Stage) {
+  if @role == :supplier and stage == :emptied {
+    fail error.forbidden("a supplier may not scan a bin as emptied")
   }
 }
 
@@ -178,4 +186,17 @@ Refills is tables.OfTenant {
 
 pub fn refills(member: Member) -> sql.Writable<Refills> {
   Refills.writable(member.factory).restrict_to("loop_id in (select id from {loops(member)})")
+}
+
+pub type Scans {}
+
+Scans is tables.OfParent {
+  Parent = Cards
+  name = "scan"
+  parent_column = "card_id"
+  owner_column = "factory_id"
+}
+
+pub fn scans(member: Member) -> sql.Writable<Scans, sql.Children> {
+  Scans.under(cards(member).as_parents()).writable()
 }

@@ -12,8 +12,11 @@ fn set_up_factory(name: Str) -> Customer {
   _ = bolts.set("supplier_id", factory.supplier_id)
   _ = bolts.add_card("{name}-full")
   _ = bolts.add_card("{name}-empty", "emptied")
+  for at, stage in ["emptied", "collected", "filled", "delivered"] {
+    _ = factory.scan("{name}-full", stage, 1 + at)
+  }
 
-  engineers_only = "POST PATCH /factories/:factory/*"
+  engineers_only = "POST PATCH /factories/:factory/loops/*"
   Customer {
     people: [factory.engineer, factory.operator, factory.supplier],
     staff: [integrator()],

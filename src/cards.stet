@@ -9,7 +9,7 @@ import server/row_ids { Id }
 import server/verbs { Verbs }
 import ./access { Cards, Engineer, Member }
 import ./inputs { Paging }
-import ./kanban { Stage, State }
+import ./kanban { Refusal, Stage, State }
 import ./loops
 import ./refills
 
@@ -66,4 +66,22 @@ fn list_cards(member: Member, edit tx: Tx, filter: Filter, paging: Paging) -> Pa
 // Fails with 404 unless the member may see the card.
 pub fn find(member: Member, edit tx: Tx, code: Code) -> Card {
   error.found(tx.one<Card>("select * from {access.cards(member)} where code = {code}"))
+}
+
+// Saves the card's new state, and returns the card as it now is.
+pub fn save(member: Member, edit tx: Tx, card: Card, state: State) -> Card {
+  changed = Card { ..copy card, state: format.Flat(state) }
+  tx.save(access.cards(member), card, changed)
+  changed
+}
+
+pub fn refused(card: Card, refusal: Refusal) -> error.Error {
+  stage = card.state.value.stage
+  reason: error.Sentence = match refusal {
+    :retired => "the card is retired"
+    :out_of_order => "the bin was last scanned as {stage}, so scan the missed step first"
+    :not_empty => "the bin was last scanned as {stage}, so it isn't empty"
+  }
+
+  error.conflict(reason, code: "{refusal}")
 }

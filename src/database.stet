@@ -94,5 +94,23 @@ pub Migrations is db.Schema {
           where factory_id = card.factory_id and card_code = card.code and status = 'open')
         """,
     ),
+    db.step(
+      "create_scan",
+      """
+        alter table card add unique (factory_id, id);
+        create table scan (
+          id bigserial primary key,
+          factory_id bigint not null references factory,
+          card_id bigint not null,
+          account_id bigint not null,
+          stage text not null,
+          scanned_at timestamptz not null,
+          received_at timestamptz not null default now(),
+          outcome text not null,
+          foreign key (factory_id, card_id) references card (factory_id, id),
+          foreign key (factory_id, account_id) references account (factory_id, id));
+        create index scan_by_card on scan (factory_id, card_id, id)
+        """,
+    ),
   ]
 }

@@ -15,6 +15,7 @@ import ./database
 import ./factories
 import ./loops
 import ./refills
+import ./scans
 
 fn add_routes(edit router: http.Router<Text>) {
   factories.add_routes(edit router)
@@ -22,6 +23,7 @@ fn add_routes(edit router: http.Router<Text>) {
   loops.add_routes(edit router)
   cards.add_routes(edit router)
   refills.add_routes(edit router)
+  scans.add_routes(edit router)
   router.health("/healthz", () => true)
 }
 

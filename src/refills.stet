@@ -4,7 +4,7 @@ import sql { Row }
 import server/db { Page, Tx }
 import server/http
 import server/verbs { Verbs }
-import ./access { Member }
+import ./access { Member, Refills }
 import ./cards { Card }
 import ./inputs { Paging }
 
@@ -44,4 +44,21 @@ pub fn order(member: Member, edit tx: Tx, card: Card, is_first_fill: Bool = fals
     insert into {access.refills(member)} (loop_id, card_code, is_first_fill, emptied_at)
     values ({card.loop_id}, {card.code}, {is_first_fill}, {card.state.value.since})
     """)
+}
+
+// Notes on the card's open refill when the bin reached the stage that it's now in.
+pub fn record_step(member: Member, edit tx: Tx, card: Card) {
+  state = card.state.value
+  step: sql.Assign<Refills> = match state.stage {
+    :emptied => panic("emptying a bin orders a refill, and isn't a step of one")
+    :collected => "collected_at = {state.since}"
+    :filled => "filled_at = {state.since}"
+    :delivered => "delivered_at = {state.since}"
+  }
+
+  tx.must_change("update {open_refill(member, card)} set {step}")
+}
+
+fn open_refill(member: Member, card: Card) -> sql.Writable<Refills> {
+  access.refills(member).where("card_code = {card.code} and status = 'open'")
 }

@@ -89,3 +89,12 @@ pub fn TestFactory.cards(self, query: Str) -> List<Text> { column(@get("cards?{q
 pub fn TestFactory.refilled(self, query: Str) -> List<Text> {
   column(@get("refills?{query}"), "card_code")
 }
+
+pub fn TestFactory.scan_as(self, client: TestClient, code: Str, stage: Str, at: Int) -> Reply {
+  body = json.object().put("stage", stage).put("scanned_at", minute(at)).finish()
+  client.post("{@path}/cards/{code}/scans", body)
+}
+
+pub fn TestFactory.scan(self, code: Str, stage: Str, at: Int) -> Reply {
+  @scan_as(@operator, code, stage, at)
+}

@@ -1,0 +1,57 @@
+// Operators and suppliers scan a card at each step of its bin's trip.
+import json { Json }
+import sql { Row }
+import server/db { Page, Tx }
+import server/http
+import server/verbs { Verbs }
+import ./access { Member }
+import ./cards { Card, Code }
+import ./inputs { Paging }
+import ./kanban { Outcome, Scan, Stage }
+import ./refills
+
+pub fn add_routes(edit router: http.Router<Text>) {
+  router.change("POST /factories/:factory/cards/:code/scans", scan_card)
+  router.query("GET /factories/:factory/cards/:code/scans", list_scans)
+}
+
+// The time is required, since it's all that tells a late retry from the bin's next trip.
+data NewScan is Json { stage: Stage, scanned_at: Moment }
+data Scanned is Json { outcome: Outcome, card: Card }
+
+fn scan_card(member: Member, edit tx: Tx, code: Code, new: NewScan) -> Scanned {
+  before = cards.find(member, edit tx, code)
+  member.check_may_scan(new.stage)
+  inputs.check_not_in_future("scanned_at", new.scanned_at)
+
+  scan = Scan { stage: new.stage, at: new.scanned_at }
+  var state = copy before.state.value
+  outcome = state.apply(scan) catch refusal { fail cards.refused(before, refusal) }
+  card = cards.save(member, edit tx, before, state)
+  match outcome {
+    :ordered => refills.order(member, edit tx, card)
+    :moved => refills.record_step(member, edit tx, card)
+    :repeated | :stale => {}
+  }
+
+  tx.execute("""
+    insert into {access.scans(member).under_parent(card.id)} (account_id, stage, scanned_at, outcome)
+    values ({member.id}, {scan.stage}, {scan.at}, {outcome})
+    """)
+  Scanned { outcome, card }
+}
+
+data LoggedScan is Json, Row {
+  id: Int,
+  account_id: Int,
+  stage: Stage,
+  scanned_at: Moment,
+  received_at: Moment,
+  outcome: Outcome,
+}
+
+// The newest comes first, so whoever is looking for a bin sees who had it last.
+fn list_scans(member: Member, edit tx: Tx, code: Code, paging: Paging) -> Page<LoggedScan> {
+  card = cards.find(member, edit tx, code)
+  tx.page<LoggedScan>(access.scans(member).under_parent(card.id), "id desc", paging.page())
+}

@@ -1,0 +1,89 @@
+import keys { KeyChecks }
+import tasks
+import server/scenarios
+import ./scene { add_account, add_factory, column, minute, test_keys, with_server }
+
+with scenarios, Keys, KeyChecks = test_keys()
+
+test "a trip orders one refill, and records each of its steps" {
+  with_server(() => {
+    factory = add_factory()
+    _ = factory.add_loop().add_card("A")
+    expect factory.scan("A", "emptied", 10).text_at("outcome") == "ordered"
+    expect factory.refilled("status=open") == ["A"]
+
+    for step, stage in ["collected", "filled", "delivered"] {
+      reply = factory.scan_as(factory.supplier, "A", stage, 20 + step)
+      expect reply.text_at("outcome") == "moved" and reply.text_at("card.stage") == stage
+      expect factory.get("cards/A").text_at("stage") == stage
+      expect factory.get("refills").json_at("items.0.{stage}_at") == json.encode(minute(20 + step))
+    }
+
+    expect factory.refilled("status=open") == [] and factory.refilled("status=delivered") == ["A"]
+  })
+}
+
+test "a repeated scan orders nothing, even after the bin has come back" {
+  with_server(() => {
+    factory = add_factory()
+    _ = factory.add_loop().add_card("A")
+    scans = [
+      ("emptied", 10, "ordered"),
+      ("emptied", 10, "repeated"),
+      ("emptied", 11, "repeated"),
+      ("collected", 20, "moved"),
+      ("emptied", 21, "repeated"),
+      ("delivered", 30, "moved"),
+      ("emptied", 10, "stale"),
+      ("emptied", 21, "stale"),
+    ]
+    for (stage, at, outcome) in scans {
+      expect factory.scan("A", stage, at).text_at("outcome") == outcome
+    }
+
+    expect factory.refilled("") == ["A"]
+    logged = column(factory.get("cards/A/scans"), "outcome")
+    expect logged.reversed().join(" ") == scans.map(scan => scan.2).join(" ")
+    expect factory.scan("A", "emptied", 40).text_at("outcome") == "ordered"
+    expect factory.refilled("") == ["A", "A"]
+  })
+}
+
+test "a refused scan changes nothing" {
+  with_server(() => {
+    factory = add_factory()
+    (_, rival) = add_account(factory.id, "Rival", "supplier")
+    card = factory.add_loop().add_card("A").body
+    expect factory.scan("B", "emptied", 10).status() == 404
+    expect factory.scan_as(rival, "A", "collected", 10).status() == 404
+    expect factory.scan_as(factory.supplier, "A", "emptied", 10).status() == 403
+    expect factory.scan("A", "filled", 10).text_at("code") == "out_of_order"
+    expect factory.scan("A", "emptied", 7 * 24 * 60 + 5).text_at("field") == "scanned_at"
+    expect factory.get("cards/A").body == card and factory.refilled("") == []
+  })
+}
+
+test "when several people scan a bin at once, one refill is ordered" {
+  with_server(() => {
+    factory = add_factory()
+    _ = factory.add_loop().add_card("A")
+    people = [factory.operator, factory.engineer]
+    outcomes = tasks.map_index(6, i => {
+      factory.scan_as(people[i % 2], "A", "emptied", 10 + i).text_at("outcome")
+    })
+
+    expect outcomes.count(outcome => outcome == "ordered") == 1
+    expect factory.refilled("") == ["A"]
+  })
+}
+
+test "whatever fails during a scan, its retry leaves one refill on order" {
+  set_time_limit(5m)
+  with_server(() => {
+    factory = add_factory()
+    _ = factory.add_loop().add_card("A")
+    _ = simulate(() => factory.scan("A", "emptied", 10))
+    expect factory.scan("A", "emptied", 10).text_at("card.stage") == "emptied"
+    expect factory.refilled("") == ["A"]
+  })
+}
