@@ -9,14 +9,23 @@ fn set_up_factory(name: Str) -> Customer {
   factory = add_factory(name)
   bolts = factory.add_loop("{name} bolts")
   _ = factory.add_loop("{name} nuts")
-  _ = bolts.set("supplier_id", factory.supplier_id)
+  changes = json.object()
+    .put("part", "{name} screws")
+    .put("station", "{name} press")
+    .put("parts_per_bin", 20)
+    .put("supplier_id", factory.supplier_id)
+  _ = factory.engineer.patch(bolts.path, changes.finish())
+
   _ = bolts.add_card("{name}-full")
   _ = bolts.add_card("{name}-empty", "emptied")
   for at, stage in ["emptied", "collected", "filled", "delivered"] {
     _ = factory.scan("{name}-full", stage, 1 + at)
   }
 
-  engineers_only = "POST PATCH /factories/:factory/loops/*"
+  _ = bolts.add_card("{name}-retired", "emptied")
+  _ = factory.retire("{name}-retired")
+
+  engineers_only = "POST PATCH /factories/:factory/* except /factories/:factory/cards/:code/scans"
   Customer {
     people: [factory.engineer, factory.operator, factory.supplier],
     staff: [integrator()],

@@ -17,6 +17,7 @@ pub fn add_routes(edit router: http.Router<Text>) {
   router.change("POST /factories/:factory/loops/:id/cards", add_card)
   router.query("GET /factories/:factory/cards", list_cards)
   router.query("GET /factories/:factory/cards/:code", find)
+  router.change("POST /factories/:factory/cards/:code/retire", retire)
 }
 
 // What's printed on a card. It goes in a path as it is.
@@ -66,6 +67,17 @@ fn list_cards(member: Member, edit tx: Tx, filter: Filter, paging: Paging) -> Pa
 // Fails with 404 unless the member may see the card.
 pub fn find(member: Member, edit tx: Tx, code: Code) -> Card {
   error.found(tx.one<Card>("select * from {access.cards(member)} where code = {code}"))
+}
+
+// The bin's refill is canceled with it. Retiring a card again changes nothing.
+fn retire(engineer: Engineer, edit tx: Tx, code: Code) -> Card {
+  card = find(engineer.member, edit tx, code)
+  var state = copy card.state.value
+  if state.is_retired { return card }
+
+  state.retire() catch refusal { fail refused(card, refusal) }
+  refills.cancel(engineer.member, edit tx, card)
+  save(engineer.member, edit tx, card, state)
 }
 
 // Saves the card's new state, and returns the card as it now is.

@@ -1,4 +1,5 @@
 import keys { KeyChecks }
+import tasks
 import server/scenarios
 import ./scene { add_account, add_factory, test_keys, with_server }
 
@@ -49,5 +50,48 @@ test "cards and refills are listed by loop, and hidden from other suppliers" {
     expect factory.supplier.get("{factory.path}/cards/N").status() == 404
     expect factory.supplier.get("{factory.path}/cards").int_at("items.size") == 1
     expect factory.supplier.get("{factory.path}/refills").int_at("items.size") == 0
+  })
+}
+
+test "a card is retired only while its bin is empty, which cancels its refill" {
+  with_server(() => {
+    factory = add_factory()
+    _ = factory.add_loop().add_card("A")
+    steps = each(1..5)
+    for at, stage in ["emptied", "collected", "filled", "delivered"][..steps] {
+      _ = factory.scan("A", stage, 1 + at)
+    }
+
+    if steps <= 2 {
+      for _ in 0..2 { expect factory.retire("A").json_at("is_retired") == "true" }
+      expect factory.scan("A", "filled", 10).text_at("code") == "retired"
+      expect factory.scan("A", "emptied", 0).text_at("outcome") == "stale"
+      expect factory.refilled("status=canceled") == ["A"]
+    } else {
+      expect factory.retire("A").text_at("code") == "not_empty"
+      expect factory.get("cards/A").json_at("is_retired") == "false"
+      expect factory.refilled("status=canceled") == []
+    }
+  })
+}
+
+test "when a bin is filled as its card is retired, only one of those happens" {
+  with_server(() => {
+    factory = add_factory()
+    _ = factory.add_loop().add_card("A", "emptied")
+    retirer = each(0, 1)
+    statuses = tasks.map_index(2, i => {
+      if i == retirer {
+        factory.retire("A").status()
+      } else {
+        factory.scan("A", "filled", 1).status()
+      }
+    })
+
+    expect statuses.sorted() == [200, 409]
+
+    is_retired = statuses[retirer] == 200
+    expect factory.get("cards/A").json_at("is_retired") == "{is_retired}"
+    expect factory.get("cards/A").text_at("stage") == if is_retired { "emptied" } else { "filled" }
   })
 }

@@ -112,5 +112,6 @@ pub Migrations is db.Schema {
         create index scan_by_card on scan (factory_id, card_id, id)
         """,
     ),
+    db_rules.on_update("retirement_is_final", "card", "not old.is_retired"),
   ]
 }

@@ -59,6 +59,10 @@ pub fn record_step(member: Member, edit tx: Tx, card: Card) {
   tx.must_change("update {open_refill(member, card)} set {step}")
 }
 
+pub fn cancel(member: Member, edit tx: Tx, card: Card) {
+  tx.must_change("update {open_refill(member, card)} set canceled_at = now()")
+}
+
 fn open_refill(member: Member, card: Card) -> sql.Writable<Refills> {
   access.refills(member).where("card_code = {card.code} and status = 'open'")
 }

@@ -98,3 +98,7 @@ pub fn TestFactory.scan_as(self, client: TestClient, code: Str, stage: Str, at: 
 pub fn TestFactory.scan(self, code: Str, stage: Str, at: Int) -> Reply {
   @scan_as(@operator, code, stage, at)
 }
+
+pub fn TestFactory.retire(self, code: Str) -> Reply {
+  @engineer.post("{@path}/cards/{code}/retire", "")
+}
