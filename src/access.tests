@@ -13,19 +13,22 @@ fn set_up_factory(name: Str) -> Customer {
     .put("part", "{name} screws")
     .put("station", "{name} press")
     .put("parts_per_bin", 20)
+    .put("missing_after", 1)
+    .put("batch_seconds", 60)
     .put("supplier_id", factory.supplier_id)
   _ = factory.engineer.patch(bolts.path, changes.finish())
 
   _ = bolts.add_card("{name}-full")
   _ = bolts.add_card("{name}-empty", "emptied")
   for at, stage in ["emptied", "collected", "filled", "delivered"] {
-    _ = factory.scan("{name}-full", stage, 1 + at)
+    _ = factory.scan("{name}-full", stage, 10 + at)
   }
 
+  _ = factory.get("cards/{name}-full")
   _ = bolts.add_card("{name}-retired", "emptied")
   _ = factory.retire("{name}-retired")
 
-  engineers_only = "POST PATCH /factories/:factory/* except /factories/:factory/cards/:code/scans"
+  engineers_only = "POST PATCH /factories/:factory/* except /factories/:factory/cards/:code/scans /factories/:factory/cards/:code/found"
   Customer {
     people: [factory.engineer, factory.operator, factory.supplier],
     staff: [integrator()],

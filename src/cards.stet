@@ -27,7 +27,13 @@ pub type Code = Text
 
 fn is_code_byte(c: u8) -> Bool { c.is_letter() or c.is_digit() or c is '-' | '_' }
 
-pub data Card is Json, Row { id: Id<Cards>, code: Text, loop_id: Int, state: format.Flat<State> }
+pub data Card is Json, Row {
+  id: Id<Cards>,
+  code: Text,
+  loop_id: Int,
+  state: format.Flat<State>,
+  overtaken: Int,  // How often others have passed it since it last moved or was found.
+}
 
 table FirstStage | stage: Stage {
   emptied        | :emptied
@@ -82,7 +88,8 @@ fn retire(engineer: Engineer, edit tx: Tx, code: Code) -> Card {
 
 // Saves the card's new state, and returns the card as it now is.
 pub fn save(member: Member, edit tx: Tx, card: Card, state: State) -> Card {
-  changed = Card { ..copy card, state: format.Flat(state) }
+  if state == card.state.value { return card }
+  changed = Card { ..copy card, state: format.Flat(state), overtaken: 0 }
   tx.save(access.cards(member), card, changed)
   changed
 }

@@ -113,5 +113,14 @@ pub Migrations is db.Schema {
         """,
     ),
     db_rules.on_update("retirement_is_final", "card", "not old.is_retired"),
+    db.step(
+      "count_overtaking",
+      """
+        alter table card add overtaken bigint not null default 0;
+        alter table parts_loop
+          add missing_after bigint not null default 3 check (missing_after > 0),
+          add batch_seconds bigint not null default 300 check (batch_seconds >= 0)
+        """,
+    ),
   ]
 }

@@ -19,6 +19,8 @@ pub fn add_routes(edit router: http.Router<Text>) {
 }
 
 pub type PartsPerBin = Int where 1 <= it <= 1_000_000_000
+pub type Overtakings = Int where it >= 1
+pub type BatchSeconds = Int where 0 <= it <= 86_400
 
 // What an engineer says about a loop.
 pub data Settings is Json, Row {
@@ -26,6 +28,8 @@ pub data Settings is Json, Row {
   station: Name,
   parts_per_bin: PartsPerBin,
   supplier_id: Int? = none,  // With no supplier, the factory's own people refill the bins.
+  missing_after: Overtakings = 3,
+  batch_seconds: BatchSeconds = 300,  // Bins that reach a stage this close together have no order.
 }
 
 pub data Loop is Json, Row { id: Id<Loops>, settings: format.Flat<Settings> }
@@ -33,11 +37,13 @@ pub Loop is row_ids.Searchable { skip settings }
 
 fn add_loop(engineer: Engineer, edit tx: Tx, new: Settings) -> Created<Loop> {
   check_supplier(engineer, edit tx, new)
-  Created(row.required(tx.execute_one<Loop>("""
-    insert into {access.editable_loops(engineer)} (part, station, parts_per_bin, supplier_id)
-    values ({new.part}, {new.station}, {new.parts_per_bin}, {new.supplier_id})
-    returning *
-    """)))
+  rows = access.editable_loops(engineer)
+  tx.insert(rows, new)
+  Created(
+    row.required(
+      tx.one<Loop>("select * from {rows} where part = {new.part} and station = {new.station}")
+    )
+  )
 }
 
 fn check_supplier(engineer: Engineer, edit tx: Tx, settings: Settings) {

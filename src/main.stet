@@ -14,6 +14,7 @@ import ./cards
 import ./database
 import ./factories
 import ./loops
+import ./missing
 import ./refills
 import ./scans
 
@@ -24,6 +25,7 @@ fn add_routes(edit router: http.Router<Text>) {
   cards.add_routes(edit router)
   refills.add_routes(edit router)
   scans.add_routes(edit router)
+  missing.add_routes(edit router)
   router.health("/healthz", () => true)
 }
 

@@ -8,6 +8,7 @@ import ./access { Member }
 import ./cards { Card, Code }
 import ./inputs { Paging }
 import ./kanban { Outcome, Scan, Stage }
+import ./missing
 import ./refills
 
 pub fn add_routes(edit router: http.Router<Text>) {
@@ -34,6 +35,7 @@ fn scan_card(member: Member, edit tx: Tx, code: Code, new: NewScan) -> Scanned {
     :repeated | :stale => {}
   }
 
+  if outcome is :ordered | :moved { missing.record_move(member, edit tx, before, scan.stage) }
   tx.execute("""
     insert into {access.scans(member).under_parent(card.id)} (account_id, stage, scanned_at, outcome)
     values ({member.id}, {scan.stage}, {scan.at}, {outcome})

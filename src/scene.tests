@@ -102,3 +102,10 @@ pub fn TestFactory.scan(self, code: Str, stage: Str, at: Int) -> Reply {
 pub fn TestFactory.retire(self, code: Str) -> Reply {
   @engineer.post("{@path}/cards/{code}/retire", "")
 }
+
+// Takes a bin from the line and back again, with no scan as it's filled.
+pub fn TestFactory.trip(self, code: Str, start: Int, minutes: Int) {
+  expect @scan(code, "emptied", start).text_at("outcome") == "ordered"
+  expect @scan(code, "collected", start + 1).text_at("outcome") == "moved"
+  expect @scan(code, "delivered", start + minutes).text_at("outcome") == "moved"
+}
