@@ -17,6 +17,7 @@ import ./loops
 import ./missing
 import ./refills
 import ./scans
+import ./stock
 
 fn add_routes(edit router: http.Router<Text>) {
   factories.add_routes(edit router)
@@ -26,6 +27,7 @@ fn add_routes(edit router: http.Router<Text>) {
   refills.add_routes(edit router)
   scans.add_routes(edit router)
   missing.add_routes(edit router)
+  stock.add_routes(edit router)
   router.health("/healthz", () => true)
 }
 
