@@ -122,5 +122,12 @@ pub Migrations is db.Schema {
           add batch_seconds bigint not null default 300 check (batch_seconds >= 0)
         """,
     ),
+    db.step(
+      "index_refill_by_end",
+      """
+        create index refill_by_end
+          on refill (factory_id, loop_id, coalesce(delivered_at, canceled_at, 'infinity'))
+        """,
+    ),
   ]
 }

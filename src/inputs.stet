@@ -1,5 +1,6 @@
 // Inputs that several routes share.
 import error
+import server/http
 import server/owned
 
 pub type Name = Text
@@ -7,6 +8,13 @@ pub type Name = Text
 
 // A list's `after` and `limit`, from the query string.
 pub type Paging = owned.Wanted<200>
+
+pub type Days = Int where 1 <= it <= 366
+
+// How far back a report looks.
+pub data Period is http.Query { days: Days = 30 }
+
+pub fn Period.start(self, now: Moment) -> Moment { now - @days * 24h }
 
 // How far a caller's clock may be ahead of ours.
 const clock_tolerance = 1m

@@ -18,6 +18,7 @@ import ./missing
 import ./refills
 import ./scans
 import ./stock
+import ./trip_times
 
 fn add_routes(edit router: http.Router<Text>) {
   factories.add_routes(edit router)
@@ -28,6 +29,7 @@ fn add_routes(edit router: http.Router<Text>) {
   scans.add_routes(edit router)
   missing.add_routes(edit router)
   stock.add_routes(edit router)
+  trip_times.add_routes(edit router)
   router.health("/healthz", () => true)
 }
 

@@ -7,6 +7,7 @@ import server/verbs { Verbs }
 import ./access { Member, Refills }
 import ./cards { Card }
 import ./inputs { Paging }
+import ./loops { Loop }
 
 pub fn add_routes(edit router: http.Router<Text>) {
   router.query("GET /factories/:factory/refills", list_refills)
@@ -36,6 +37,15 @@ fn list_refills(member: Member, edit tx: Tx, filter: Filter, paging: Paging) -> 
   if filter.loop_id is some(id) { rows = rows.where("loop_id = {id}") }
   if filter.status is some(status) { rows = rows.where("status = {status}") }
   tx.page<Refill>(rows, "id", paging.page())
+}
+
+// Returns the loop's refills that have been open at any time after `start`.
+pub fn since(member: Member, parts_loop: Loop, start: Moment) -> sql.Rows<Refills> {
+  access.refills(member)
+    .read_only()
+    .where(
+      "loop_id = {parts_loop.id} and coalesce(delivered_at, canceled_at, 'infinity') > {start}"
+    )
 }
 
 // Orders a refill for a card that has just reached `emptied`.
