@@ -1,0 +1,33 @@
+fn minute(n: Int) -> Moment { Moment.epoch() + n * 1m }
+fn trip(start: Int, end: Int) -> Trip { Trip { emptied_at: minute(start), back_at: minute(end) } }
+
+fn consumed(start: Int, end: Int?, is_abandoned: Bool = false) -> Consumed {
+  Consumed { emptied_at: minute(start), delivered_at: end.map(n => minute(n)), is_abandoned }
+}
+
+test "an unfinished trip takes the usual time, unless it's overdue and still expected" {
+  (unfinished, replayed) = each(
+    (consumed(95, none), trip(95, 115)),
+    (consumed(10, none), trip(10, 100)),
+    (consumed(10, none, is_abandoned: true), trip(10, 30)),
+  )
+  history = [consumed(1, 11), consumed(2, 92), consumed(3, 23), unfinished]
+  expect trips_to_replay(history, minute(0), minute(100))
+    == [trip(1, 11), trip(2, 92), trip(3, 23), replayed]
+}
+
+test "a bin that was away when the period began is away from its start" {
+  history = [consumed(40, 60), consumed(10, none, is_abandoned: true), consumed(10, none)]
+  expect trips_to_replay(history, minute(50), minute(100)) == [trip(50, 60), trip(50, 100)]
+}
+
+test "a loop that needs three bins and wants a spare is left alone with three or four" {
+  past = Replay([trip(0, 20), trip(10, 30)])
+  expect advise(past, 10, bins: 0, spare: 1) == Advice { action: :increase, bins: 4 }
+  expect advise(past, 2, bins: 2, spare: 1) == Advice { action: :increase, bins: 4 }
+  expect advise(past, 10, bins: 3, spare: 1) == Advice { action: :keep, bins: 3 }
+  expect advise(past, 10, bins: 4, spare: 1) == Advice { action: :keep, bins: 4 }
+  expect advise(past, 10, bins: 5, spare: 1) == Advice { action: :reduce, bins: 4 }
+  expect advise(past, 9, bins: 5, spare: 1) == Advice { action: :too_few_trips, bins: 5 }
+  expect advise(past, 10, bins: 11, spare: 1) == Advice { action: :too_few_trips, bins: 11 }
+}
