@@ -129,5 +129,11 @@ pub Migrations is db.Schema {
           on refill (factory_id, loop_id, coalesce(delivered_at, canceled_at, 'infinity'))
         """,
     ),
+    db.step(
+      "add_spare_bins",
+      """
+        alter table parts_loop add spare_bins bigint not null default 1 check (spare_bins >= 0)
+        """,
+    ),
   ]
 }

@@ -21,6 +21,7 @@ pub fn add_routes(edit router: http.Router<Text>) {
 pub type PartsPerBin = Int where 1 <= it <= 1_000_000_000
 pub type Overtakings = Int where it >= 1
 pub type BatchSeconds = Int where 0 <= it <= 86_400
+pub type SpareBins = Int where 0 <= it <= 1_000_000
 
 // What an engineer says about a loop.
 pub data Settings is Json, Row {
@@ -30,6 +31,7 @@ pub data Settings is Json, Row {
   supplier_id: Int? = none,  // With no supplier, the factory's own people refill the bins.
   missing_after: Overtakings = 3,
   batch_seconds: BatchSeconds = 300,  // Bins that reach a stage this close together have no order.
+  spare_bins: SpareBins = 1,  // A recommendation adds these to the fewest that would have done.
 }
 
 pub data Loop is Json, Row { id: Id<Loops>, settings: format.Flat<Settings> }

@@ -15,6 +15,7 @@ import ./database
 import ./factories
 import ./loops
 import ./missing
+import ./recommendations
 import ./refills
 import ./scans
 import ./stock
@@ -30,6 +31,7 @@ fn add_routes(edit router: http.Router<Text>) {
   missing.add_routes(edit router)
   stock.add_routes(edit router)
   trip_times.add_routes(edit router)
+  recommendations.add_routes(edit router)
   router.health("/healthz", () => true)
 }
 

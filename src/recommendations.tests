@@ -1,0 +1,100 @@
+import keys { KeyChecks }
+import server/scenarios { Reply }
+import ./scene { TestLoop, add_factory, column, test_keys, with_server }
+
+with scenarios, Keys, KeyChecks = test_keys()
+
+fn recommendation(bolts: TestLoop, query: Str = "") -> Reply {
+  bolts.factory.engineer.get("{bolts.path}/recommendation?{query}")
+}
+
+fn summary(bolts: TestLoop, query: Str = "") -> Text {
+  reply = recommendation(bolts, query)
+  "{reply.text_at("action")} {reply.int_at("bins_in_use")} to {reply.int_at("recommended_bins")}"
+}
+
+// Twelve bins are emptied an hour apart, and each is back in 90 minutes. So two are away at most.
+fn steady_loop(bins: Int) -> TestLoop {
+  bolts = add_factory().add_loop()
+  for i in 0..bins { _ = bolts.add_card("bin{i}") }
+  for i in 0..12 { bolts.factory.trip("bin{i % bins}", 60 * (i + 1), 90) }
+  bolts
+}
+
+test "a loop with too many bins is reduced to the fewest that never wait, and its spares" {
+  with_server(() => {
+    bolts = steady_loop(6)
+    expect summary(bolts) == "reduce 6 to 4"
+    reply = recommendation(bolts, "bins=50")
+    expect reply.json_at("replays.0") == `{"bins":2,"waits":11,"waiting_seconds":19800}`
+    expect reply.json_at("replays.1") == `{"bins":3,"waits":0,"waiting_seconds":0}`
+    expect reply.int_at("replays.size") == 8 and reply.int_at("replays.7.bins") == 50
+
+    _ = bolts.set("spare_bins", 0)
+    expect summary(bolts) == "reduce 6 to 3"
+    expect summary(bolts, "days=1") == "too_few_trips 6 to 6"
+  })
+}
+
+test "one rush that a smaller loop wouldn't have kept up with rules out a reduction" {
+  with_server(() => {
+    bolts = steady_loop(6)
+    _ = bolts.set("spare_bins", 0)
+    for i in 0..5 { bolts.factory.trip("bin{i}", 1000 + i, 90) }
+    expect summary(bolts) == "keep 6 to 6"
+  })
+}
+
+test "refills that haven't come back rule out a reduction too" {
+  with_server(() => {
+    bolts = steady_loop(6)
+    for i in 0..5 { _ = bolts.factory.scan("bin{i}", "emptied", 1000 * (i + 1)) }
+    expect summary(bolts) == "keep 6 to 6"
+  })
+}
+
+test "a loop that left the line waiting is increased, and the new bins aren't taken for demand" {
+  with_server(() => {
+    bolts = steady_loop(2)
+    expect summary(bolts) == "increase 2 to 4"
+    for code in ["new1", "new2"] { _ = bolts.add_card(code, "emptied") }
+    expect summary(bolts) == "keep 4 to 4"
+  })
+}
+
+test "once the extra cards are retired, the loop is left alone" {
+  with_server(() => {
+    bolts = steady_loop(6)
+    for i in 0..2 {
+      _ = bolts.factory.scan("bin{i}", "emptied", 1000 + 60 * i)
+      _ = bolts.factory.retire("bin{i}")
+    }
+
+    for i in 2..6 { bolts.factory.trip("bin{i}", 1000 + 60 * i, 90) }
+    expect summary(bolts) == "keep 4 to 4" and recommendation(bolts).int_at("bins_consumed") == 18
+  })
+}
+
+test "a missing bin counts neither as one in use nor as a long trip" {
+  with_server(() => {
+    bolts = steady_loop(3)
+    _ = bolts.set("spare_bins", 0)
+    _ = bolts.factory.scan("bin0", "emptied", 1000)
+    for start in [2000, 3000] {
+      for code in ["bin1", "bin2"] { bolts.factory.trip(code, start, 90) }
+    }
+
+    expect summary(bolts) == "increase 2 to 3" and recommendation(bolts).int_at("missing_bins") == 1
+  })
+}
+
+test "the engineer gets a recommendation for each loop" {
+  with_server(() => {
+    factory = steady_loop(6).factory
+    _ = factory.add_loop("nuts")
+    expect column(factory.get("recommendations"), "action") == ["reduce", "too_few_trips"]
+    next = factory.get("recommendations?limit=1").text_at("next")
+    expect column(factory.get("recommendations?after={next}"), "action") == ["too_few_trips"]
+    expect factory.operator.get("{factory.path}/recommendations").status() == 403
+  })
+}
