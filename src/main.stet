@@ -30,8 +30,13 @@ fn add_routes(edit router: http.Router<Text>) {
   scans.add_routes(edit router)
   missing.add_routes(edit router)
   stock.add_routes(edit router)
-  trip_times.add_routes(edit router)
-  recommendations.add_routes(edit router)
+
+  // A year of a busy loop is half a million trips, and a page of those nears the usual CPU limit.
+  router.with(http.Options { cpu: 1s }, reports => {
+    trip_times.add_routes(edit reports)
+    recommendations.add_routes(edit reports)
+  })
+
   router.health("/healthz", () => true)
 }
 

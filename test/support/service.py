@@ -1,0 +1,55 @@
+"""Starts the built program, and calls it, for the scripts in test/."""
+import contextlib
+import json
+import os
+import subprocess
+import time
+import urllib.error
+import urllib.request
+
+ADMIN_TOKEN = "the-integrators-token-for-scripts"
+
+
+class Service:
+    def __init__(self, port):
+        self.url = f"http://127.0.0.1:{port}"
+
+    def call(self, token, path, body=None):
+        """Sends a POST if there's a body, or else a GET. Raises unless the reply is a 2xx."""
+        request = urllib.request.Request(
+            self.url + path,
+            data=None if body is None else json.dumps(body).encode(),
+            headers={"Authorization": f"Bearer {token}", "Content-Type": "application/json"},
+        )
+        opener = urllib.request.build_opener(urllib.request.ProxyHandler({}))
+        with opener.open(request, timeout=120) as reply:
+            return json.load(reply)
+
+    def add_factory(self):
+        """Returns the new factory's path and its engineer's token."""
+        factory = self.call(ADMIN_TOKEN, "/factories", {"name": "North"})["id"]
+        engineer = {"factory_id": factory, "name": "Ann", "role": "engineer"}
+        account = self.call(ADMIN_TOKEN, "/accounts", engineer)["id"]
+        token = self.call(ADMIN_TOKEN, f"/accounts/{account}/token", {})["token"]
+        return f"/factories/{factory}", token
+
+
+@contextlib.contextmanager
+def running(copy=0):
+    port = int(os.environ["PORT"]) + copy
+    settings = {**os.environ, "PORT": str(port), "ADMIN_TOKEN": ADMIN_TOKEN}
+    process = subprocess.Popen([os.environ["PROGRAM"]], env=settings)
+    try:
+        service = Service(port)
+        deadline = time.monotonic() + 60
+        while True:
+            try:
+                service.call(ADMIN_TOKEN, "/factories")
+                break
+            except urllib.error.URLError:
+                assert process.poll() is None and time.monotonic() < deadline, "it didn't start"
+                time.sleep(0.1)
+        yield service
+    finally:
+        process.terminate()
+        process.wait()
