@@ -1,5 +1,6 @@
 import keys { KeyChecks }
 import server/access_test { Customer }
+import server/request_search
 import server/scenarios
 import ./scene { add_factory, integrator, test_keys, with_server }
 
@@ -41,4 +42,11 @@ fn set_up_factory(name: Str) -> Customer {
 test "each route keeps factories apart, and roles to their own work" {
   set_time_limit(10m)
   access_test.run(with_server, set_up_factory)
+}
+
+test "no sequence of requests breaks one of the database's rules, or gets a 500" (
+  seed: request_search.Seed,
+) {
+  set_time_limit(10m)
+  request_search.run(with_server, seed, set_up_factory, requests: 200)
 }

@@ -21,6 +21,10 @@ data NewScan is Json { stage: Stage, scanned_at: Moment }
 data Scanned is Json { outcome: Outcome, card: Card }
 
 fn scan_card(member: Member, edit tx: Tx, code: Code, new: NewScan) -> Scanned {
+  // A scan orders one refill at most, and only if the card's rules say so.
+  claim before refills.order(_, _, _, _) { kanban.State.apply returned :ordered }
+  claim refills.order.calls.size <= 1
+
   before = cards.find(member, edit tx, code)
   member.check_may_scan(new.stage)
   inputs.check_not_in_future("scanned_at", new.scanned_at)
