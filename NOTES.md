@@ -3,6 +3,7 @@
 ## Open questions
 - **How is a full bin that's lost for good written off?** SPEC.md retires only empty bins, and no exception is made. Its card stays active, and is reported as missing. To be rid of it, an engineer scans it on to `emptied` and retires it, which the replay counts as one bin consumed.
 - **When is the line waiting?** Scans don't say when a bin is opened, or when a shift ends. So the line is taken to wait whenever it has no full bin, even at night. That errs toward more bins.
+- **Do scanners work offline for long?** Scans are judged as they arrive, and never again. If a bin's `filled` and `delivered` scans both arrive after its next `emptied` one, that was taken for a repeat, and has to be sent again. Until then nothing is ordered, and the bin's collection is refused.
 
 ## Rules that must always hold
 1. Every active card is in exactly one stage.
@@ -11,3 +12,16 @@
 4. A reduction is never recommended if the replay shows it would have left the line waiting.
 5. Every active card whose bin is away from the line has one refill on order.
 6. Nobody sees or changes another factory's data, and a supplier reaches only the loops that it supplies.
+
+## Other rules
+- A time more than a minute ahead of the server's clock is refused. A scanner whose clock is behind has its scans taken as stale, if that dates them before the card's last move.
+- Scans with the same time count in the order of a trip, but a bin can't be emptied at the very time that it was delivered.
+- A card's list of scans has the repeated and stale ones, but not those that were refused.
+- A card's code is 1 to 64 ASCII letters, digits, hyphens or underscores, and case matters. A factory never reuses one, and retired cards stay in its list.
+- A new scan of a retired card is 409 `retired`. Retiring it again changes nothing.
+- A factory has one loop for each part and station. Changing `parts_per_bin` also changes the stock in bins that are already full, and a new supplier takes over the loop's open refills and history.
+- A missing card stays in its stage, but its parts aren't counted as stock, and its bin isn't one of those in use.
+- Reports look back 1 to 366 days. Trip times cover the refills delivered in that time, by the wall clock, and a percentile is the nearest rank.
+- A reduction needs 10 finished trips in the period, and at least one for each bin in use. An increase doesn't.
+- A new card's first fill counts in trip times, but isn't replayed as consumption.
+- An undelivered refill is replayed with the median trip time, or with none if no trip has finished. If it's open and its card isn't missing, it lasts at least until now.

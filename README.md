@@ -1,3 +1,83 @@
 # Cards in the Parts Loop
 
 An HTTP service on Postgres that follows reusable parts bins around a factory, finds the ones that have gone missing, and recommends how many each loop needs.
+
+## Running it
+`stet build` writes the program to tmp/main. It needs Postgres 14 or later, named by `DATABASE_URL`, and makes its own tables. `ADMIN_TOKEN` is the integrator's token, of at least 16 bytes. It listens on `HOST` and `PORT`, by default 127.0.0.1:8080, and any number of copies can share a database. If `DATABASE_URL` isn't set, this starts a development database:
+
+    export ADMIN_TOKEN=$(openssl rand -hex 16)
+    kit/bin/with-database tmp/main &
+
+Once it's ready, set up a factory, an engineer, a loop and a card, and then empty the bin. The ids are those of a new database.
+
+    call() { curl -s "127.0.0.1:8080$2" -H "Authorization: Bearer $1" ${3:+--json "$3"}; echo; }
+    call $ADMIN_TOKEN /factories '{"name": "North"}'
+    call $ADMIN_TOKEN /accounts '{"factory_id": 1, "name": "Ann", "role": "engineer"}'
+    ANN=$(call $ADMIN_TOKEN /accounts/1/token '{}' | jq -r .token)
+
+    call $ANN /factories/1/loops '{"part": "M8 bolt", "station": "Press 1", "parts_per_bin": 50}'
+    call $ANN /factories/1/loops/1/cards '{"code": "M8-01", "stage": "delivered", "since": "2027-01-04T06:00:00Z"}'
+    call $ANN /factories/1/cards/M8-01/scans '{"stage": "emptied", "scanned_at": "'$(date -u +%FT%TZ)'"}'
+    call $ANN '/factories/1/refills?status=open'
+    call $ANN /factories/1/loops/1/stock
+    call $ANN /factories/1/recommendations
+
+## Routes
+Bodies are JSON, and times are RFC 3339. An error has `error`, and may have a `code` or a `field`. A list has `items`, and a `next` to pass as `?after=` if there are more. It also takes `?limit=`. A write may be retried under an `Idempotency-Key` header. Optional inputs are in brackets.
+
+| For the integrator | Input |
+|-|-|
+| `POST /factories`, `GET /factories` | `name` |
+| `POST /accounts` | `factory_id`, `name`, and a `role` of `engineer`, `operator` or `supplier` |
+| `GET /accounts` | [`factory_id`] |
+| `POST /accounts/:id/token`, `DELETE /accounts/:id/token` | None. Either ends the last token |
+
+The rest are under `/factories/:factory`, where a GET shows the factory. A supplier reaches only the loops whose `supplier_id` is its account's id.
+
+| For engineers | Input |
+|-|-|
+| `POST /loops`, `PATCH /loops/:id` | `part`, `station`, `parts_per_bin`, [`supplier_id`, `missing_after` = 3, `batch_seconds` = 300, `spare_bins` = 1] |
+| `POST /loops/:id/cards` | `code`, `stage` (`delivered`, or `emptied` to order its first fill), [`since` = now] |
+| `POST /cards/:code/retire` | None. It cancels the refill, or is 409 `not_empty` |
+| `GET /loops/:id/recommendation` | [`days` = 30, and another number of `bins` to replay] |
+| `GET /recommendations` | [`days` = 30] |
+
+| For every role | Input |
+|-|-|
+| `POST /cards/:code/scans` | `stage`, `scanned_at`. A supplier may not scan `emptied` |
+| `GET /loops`, `GET /loops/:id`, `GET /loops/:id/stock` | |
+| `GET /loops/:id/trip-times` | [`days` = 30] |
+| `GET /cards` | [`loop_id`, `stage`] |
+| `GET /cards/:code`, `GET /cards/:code/scans` | |
+| `GET /refills` | [`loop_id`, and a `status` of `open`, `delivered` or `canceled`] |
+| `GET /missing` | [`loop_id`] |
+| `POST /cards/:code/found` | |
+
+## How it decides
+**Scans.** A card goes from `emptied` to `collected`, `filled` and `delivered`, and around again. A scanner that retries has to send the same `scanned_at`. A scan that's older than the card's last move has the `outcome` `stale`, and changes nothing. For a newer one:
+
+| The card is | Scanned `emptied` | `collected` | `filled` | `delivered` |
+|-|-|-|-|-|
+| `emptied` | repeated | moved | moved | 409 |
+| `collected` | repeated | repeated | moved | moved |
+| `filled` | 409 | repeated | repeated | moved |
+| `delivered` | **ordered** | 409 | 409 | repeated |
+
+The 409 is `out_of_order`, and asks for the missed step to be scanned first.
+
+**Missing cards.** A card is overtaken when another reaches its stage more than `batch_seconds` after it did, and leaves first. After `missing_after` of those it's missing, until it moves, is found or is retired.
+
+**Recommendations.** The replay empties each bin when it really was emptied, and brings it back when it really came. The line waits whenever all of the bins are away. The `action` is `increase` if the bins in use would have left it waiting, and `reduce` if there are more than the fewest that never wait plus `spare_bins`. Both recommend that sum. Otherwise it's `keep`, or `too_few_trips`. `replays` shows the waits with nearby numbers of bins. Nothing changes until the engineer adds or retires cards.
+
+NOTES.md has the finer rules, and the open questions.
+
+## What's proved, checked and tested
+**Proved** of the functions that decide:
+- A scan orders a refill only when a delivered bin is emptied after it arrived, and never orders two. A scan that has moved a card does nothing if it's sent again, whatever came in between.
+- A card can be retired exactly when it's `emptied` or `collected`, and no scan moves it afterward.
+- The stock's four stages add up to the number of cards that were loaded.
+- The replay reports no waits exactly when a bin is at the line at every moment. A recommended reduction would never have left the line waiting on the trips that were replayed, even without its spare bins. Choosing those trips, and counting the bins in use, is only tested.
+
+**Checked by the database at each write:** a card has exactly one stage, a retired card is empty and never changes, and a card has one open refill if it's active and away from the line, and otherwise none.
+
+**Only tested:** loading and saving, who may reach what, overtaking, the parts in stock, trip times, how often and how long the line waits, scans that race or meet a crash, and reports on a year of half a million trips.
