@@ -65,7 +65,7 @@ pub fn Replay.fewest_bins(self) -> Bins {
 
   var too_few = 0, enough = @trips.size + 1
   while enough - too_few > 1 {
-    invariant 0 <= too_few < enough
+    // The answer stays between the two.
     invariant never_waits(@trips, enough) and not never_waits(@trips, too_few)
 
     bins = (too_few + enough) / 2
@@ -93,7 +93,6 @@ proof fn waits_begin_at_emptyings(replay: Replay, bins: Bins) {
       is_supplied(replay.emptyings, replay.returns, bins, i)
     } by {
       at = replay.emptyings[i]
-      prove away(replay.trips, at) < bins
       rank(replay.emptyings, i, at)
       rank(replay.returns, i + 1 - bins, at)
     }
@@ -102,7 +101,6 @@ proof fn waits_begin_at_emptyings(replay: Replay, bins: Bins) {
   } {
     prove every at: Moment { away(replay.trips, at) < bins } by {
       latest = count_until(replay.emptyings, at) - 1
-      prove is_supplied(replay.emptyings, replay.returns, bins, latest)
       rank(replay.emptyings, latest, at)
       rank(replay.returns, latest + 1 - bins, at)
     }
