@@ -40,11 +40,27 @@ pub fn load(member: Member, edit tx: Tx, parts_loop: Loop) -> Stock {
   tally(bins, parts_loop.settings.value.parts_per_bin)
 }
 
+spec fn is_stock_of(shown: StageStock, bins: [Bin], stage: Stage, parts_in_each: Int) -> Bool {
+  shown.bins == bins.count(bin => bin.stage == stage)
+    and shown.missing == bins.count(bin => bin.stage == stage and bin.is_missing)
+    and shown.parts == parts_in_each * bins.count(bin => bin.stage == stage and not bin.is_missing)
+}
+
 fn tally(bins: [Bin], parts_per_bin: PartsPerBin) -> Stock {
   // Each bin is counted in exactly one stage, and an empty one has no parts.
   claim result.emptied.bins + result.collected.bins + result.filled.bins + result.delivered.bins
     == bins.size
   claim result.emptied.parts == 0 and result.collected.parts == 0
+
+  // That stage is its own.
+  claim is_stock_of(result.emptied, bins, :emptied, 0)
+  claim is_stock_of(result.collected, bins, :collected, 0)
+  claim is_stock_of(result.filled, bins, :filled, parts_per_bin)
+  claim is_stock_of(result.delivered, bins, :delivered, parts_per_bin)
+
+  // A recommendation takes the difference of the totals for the bins in use.
+  claim result.bins == bins.size
+  claim result.bins - result.missing == bins.count(bin => not bin.is_missing)
 
   Stock {
     bins: bins.size,
