@@ -18,10 +18,10 @@
 - Scans with the same time count in the order of a trip, but a bin can't be emptied at the very time that it was delivered.
 - A card's list of scans has the repeated and stale ones, but not those that were refused.
 - A card's code is 1 to 64 ASCII letters, digits, hyphens or underscores, and case matters. A factory never reuses one, and retired cards stay in its list.
-- A new scan of a retired card is 409 `retired`. Retiring it again changes nothing.
+- A new scan of a retired card is 409 `retired`. Retiring it again changes nothing. Its refill's `canceled_at` is never before its `emptied_at`.
 - A factory has one loop for each part and station. Changing `parts_per_bin` also changes the stock in bins that are already full, and a new supplier takes over the loop's open refills and history.
 - A missing card stays in its stage, but its parts aren't counted as stock, and its bin isn't one of those in use.
 - Reports look back 1 to 366 days. Trip times cover the refills delivered in that time, by the wall clock, and a percentile is the nearest rank.
 - A reduction needs 10 finished trips in the period, and at least one for each bin in use. An increase doesn't.
 - A new card's first fill counts in trip times, but isn't replayed as consumption.
-- An undelivered refill is replayed with the median trip time, or with none if no trip has finished. If it's open and its card isn't missing, it lasts at least until now.
+- An undelivered refill is replayed with the median trip time, or with none if no trip has finished. If it's open and its card isn't missing, it lasts at least until now, and past the loop's latest emptying, which a scanner may have dated ahead.

@@ -17,10 +17,14 @@ pub fn trips_to_replay(history: [Consumed], start: Moment, now: Moment) -> List<
   measured = history.filter_map(bin => (try bin.delivered_at) - bin.emptied_at).sorted()
   usual = if measured.is_empty() { 0s } else { trip_times.percentile(measured, 50) }
 
+  // A scanner's clock may be ahead of ours, and what's expected was still away at its last scan.
+  latest_emptying = history.max_by(bin => bin.emptied_at)?.emptied_at else now
+  until = max(now, latest_emptying + 1us)
+
   history.filter_map(bin => {
     expected_at = bin.emptied_at + usual
     back_at = bin.delivered_at
-      else if bin.is_abandoned { expected_at } else { max(expected_at, now) }
+      else if bin.is_abandoned { expected_at } else { max(expected_at, until) }
     if back_at <= start { return none }
     Trip { emptied_at: max(bin.emptied_at, start), back_at }
   })

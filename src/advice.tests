@@ -21,6 +21,11 @@ test "a bin that was away when the period began is away from its start" {
   expect trips_to_replay(history, minute(50), minute(100)) == [trip(50, 60), trip(50, 100)]
 }
 
+test "an overdue bin is still away at an emptying that's dated now, or later" {
+  history = [consumed(10, none), consumed(each(100, 101), none)]
+  expect Replay(trips_to_replay(history, minute(0), minute(100))).fewest_bins() == 3
+}
+
 test "a loop that needs three bins and wants a spare is left alone with three or four" {
   past = Replay([trip(0, 20), trip(10, 30)])
   expect advise(past, 10, bins: 0, spare: 1) == Advice { action: :increase, bins: 4 }

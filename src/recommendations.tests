@@ -1,5 +1,5 @@
 import keys { KeyChecks }
-import server/scenarios { Reply }
+import server/scenarios { Reply, wait }
 import ./scene { TestLoop, add_factory, column, test_keys, with_server }
 
 with scenarios, Keys, KeyChecks = test_keys()
@@ -53,6 +53,17 @@ test "refills that haven't come back rule out a reduction too" {
   })
 }
 
+test "overdue bins are still away when a scanner whose clock is ahead empties the last ones" {
+  with_server(() => {
+    bolts = steady_loop(6)
+    for i in 0..3 { _ = bolts.factory.scan("bin{i}", "emptied", 1000) }
+    in_a_minute = 7 * 24 * 60 + 1
+    for i in 3..6 { _ = bolts.factory.scan("bin{i}", "emptied", in_a_minute) }
+    expect bolts.factory.cards("stage=delivered") == []
+    expect summary(bolts) == "increase 6 to 8"
+  })
+}
+
 test "a loop that left the line waiting is increased, and the new bins aren't taken for demand" {
   with_server(() => {
     bolts = steady_loop(2)
@@ -72,6 +83,19 @@ test "once the extra cards are retired, the loop is left alone" {
 
     for i in 2..6 { bolts.factory.trip("bin{i}", 1000 + 60 * i, 90) }
     expect summary(bolts) == "keep 4 to 4" and recommendation(bolts).int_at("bins_consumed") == 18
+  })
+}
+
+test "a bin counts as consumed by when it was emptied, even if its card was retired at once" {
+  with_server(() => {
+    bolts = add_factory().add_loop()
+    _ = bolts.add_card("A")
+    _ = bolts.factory.scan("A", "emptied", 7 * 24 * 60 + 1)
+    _ = bolts.factory.retire("A")
+    wait(24h + 30s)
+    expect recommendation(bolts, "days=1").int_at("bins_consumed") == 1
+    wait(1m)
+    expect recommendation(bolts, "days=1").int_at("bins_consumed") == 0
   })
 }
 
