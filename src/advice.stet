@@ -1,7 +1,7 @@
 // Decides how many bins a loop should have, from what happened to its refills.
 import json { Json }
 import sql { Row }
-import ./replay { Replay, Trip, never_waits }
+import ./replay { Replay, Trip, away, never_waits }
 import ./trip_times
 
 // One bin that the line used up.
@@ -9,25 +9,92 @@ pub data Consumed is Row {
   emptied_at: Moment,
   delivered_at: Moment?,
   is_abandoned: Bool,  // Its card was retired or went missing before the refill was delivered.
+} where emptied_at <= (delivered_at else emptied_at) and emptied_at < year_10000
+
+// RFC 3339 has no times from then on. The proofs need a moment after each emptying.
+const year_10000 = Moment.from_seconds(253_402_300_800)
+
+pub spec fn Consumed.is_expected(self) -> Bool { @delivered_at is none and not @is_abandoned }
+
+// What the scans themselves say about a moment in the past, with nothing estimated.
+pub spec fn Consumed.was_away(self, at: Moment) -> Bool {
+  @emptied_at <= at and if @delivered_at is some(back_at) { at < back_at } else { @is_expected() }
 }
 
 // Returns the trips to replay, from `start` on. A refill that hasn't been delivered is given the
 // usual trip time, or longer if it's still expected and has already taken longer.
 pub fn trips_to_replay(history: [Consumed], start: Moment, now: Moment) -> List<Trip> {
-  measured = history.filter_map(bin => (try bin.delivered_at) - bin.emptied_at).sorted()
-  usual = if measured.is_empty() { 0s } else { trip_times.percentile(measured, 50) }
+  // Each bin that was consumed in the period, or was away as it began, makes one trip.
+  claim result.size == history.count(bin => {
+    bin.emptied_at > start or bin.back_at(usual_time(history), horizon(history, now)) > start
+  })
 
-  // A scanner's clock may be ahead of ours, and what's expected was still away at its last scan.
-  latest_emptying = history.max_by(bin => bin.emptied_at)?.emptied_at else now
-  until = max(now, latest_emptying + 1us)
+  claim every at: Moment {
+    away(result, at) == history.count(bin => {
+      start <= at and bin.emptied_at <= at < bin.back_at(usual_time(history), horizon(history, now))
+    })
+  }
 
+  // The replay never has a bin at the line while it was really away.
+  claim every at: Moment {
+    if start <= at < now { away(result, at) >= history.count(bin => bin.was_away(at)) }
+  }
+
+  // The bins that are still expected are all away together, whatever the scanners' clocks said.
+  claim if start < now {
+    not never_waits(result, history.count(bin => bin.is_expected()))
+  } by {
+    prove away(result, horizon(history, now) - 1us) >= history.count(bin => bin.is_expected())
+  }
+
+  usual = usual_time(history)
+  until = horizon(history, now)
   history.filter_map(bin => {
-    expected_at = bin.emptied_at + usual
-    back_at = bin.delivered_at
-      else if bin.is_abandoned { expected_at } else { max(expected_at, until) }
+    back_at = bin.back_at(usual, until)
     if back_at <= start { return none }
     Trip { emptied_at: max(bin.emptied_at, start), back_at }
   })
+}
+
+fn Consumed.back_at(self, usual: Duration, until: Moment) -> Moment {
+  // A delivered trip keeps its real time, and one that's still expected isn't over yet.
+  claim if @delivered_at is some(at) { result == at }
+  claim if @is_expected() { result == max(@emptied_at + usual, until) }
+  claim if @delivered_at is none and @is_abandoned { result == @emptied_at + usual }
+
+  expected_at = @emptied_at + usual
+  @delivered_at else if @is_abandoned { expected_at } else { max(expected_at, until) }
+}
+
+spec fn finished_within(history: [Consumed], limit: Duration) -> Int {
+  history.count(bin => bin.delivered_at is some(at) and at - bin.emptied_at <= limit)
+}
+
+fn usual_time(history: [Consumed]) -> Duration {
+  // It's the median of the finished trips, or nothing if there are none.
+  spec finished = history.count(bin => bin.delivered_at is not none)
+  claim result >= 0s and 2 * finished_within(history, result) >= finished
+  claim if finished == 0 {
+    result == 0s
+  } else {
+    2 * finished_within(history, result - 1us) < finished
+  }
+
+  measured = history.filter_map(bin => (try bin.delivered_at) - bin.emptied_at).sorted()
+  prove measured.size == finished
+  prove every limit: Duration {
+    measured.count(each => each <= limit) == finished_within(history, limit)
+  }
+
+  if measured.is_empty() { 0s } else { trip_times.percentile(measured, 50) }
+}
+
+// A scanner's clock may be ahead of ours, and what's expected was still away at its last scan.
+fn horizon(history: [Consumed], now: Moment) -> Moment {
+  claim result >= now and every bin in history { bin.emptied_at < result }
+
+  latest_emptying = history.max_by(bin => bin.emptied_at)?.emptied_at else now
+  max(now, latest_emptying + 1us)
 }
 
 pub type Action = increase | reduce | keep | too_few_trips

@@ -71,6 +71,11 @@ fn spread(take times: List<Duration>) -> Spread? {
 // Returns the shortest time that's enough for this share of the trips.
 pub fn percentile(sorted: [Duration], percent: Int) -> Duration {
   require not sorted.is_empty(), 1 <= percent <= 100
+  claim sorted.has(result)
+  claim if sorted.is_sorted() {
+    100 * sorted.count(each => each < result) < percent * sorted.size
+      and 100 * sorted.count(each => each <= result) >= percent * sorted.size
+  }
 
   sorted[(sorted.size * percent).ceil_div(100) - 1]
 }
