@@ -125,6 +125,9 @@ pub fn advise(past: Replay, finished_trips: Size, bins: Size, spare: Size) -> Ad
       and finished_trips >= bins
       and never_waits(past.trips, bins - spare - 1))
 
+  // An increase is recommended exactly when today's bins would have left the line waiting.
+  claim (result.action == :increase) == (past.trips.size > 0 and not never_waits(past.trips, bins))
+
   if past.trips.is_empty() { return Advice { action: :too_few_trips, bins } }
   fewest = past.fewest_bins()
   if bins < fewest { return Advice { action: :increase, bins: fewest + spare } }
