@@ -8,3 +8,6 @@ limits src/main.stet
   // One file says which rows a statement can reach. Plain SQL can reach any.
   only src/access may use server/tables
   nobody may use db.unchecked
+
+  // So no route can order a refill except by the function that main.stet has a rule for.
+  only src/refills may use src/access.refills

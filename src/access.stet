@@ -171,9 +171,11 @@ pub Cards is row_ids.Table {
 }
 
 // A loop's cards and refills are for whoever may see the loop, since scanning changes them.
-pub fn cards(member: Member) -> sql.Writable<Cards> {
+pub fn editable_cards(member: Member) -> sql.Writable<Cards> {
   Cards.writable(member.factory).restrict_to("loop_id in (select id from {loops(member)})")
 }
+
+pub fn cards(member: Member) -> sql.Rows<Cards> { editable_cards(member).read_only() }
 
 pub type Refills {}
 
@@ -198,5 +200,5 @@ Scans is tables.OfParent {
 }
 
 pub fn scans(member: Member) -> sql.Writable<Scans, sql.Children> {
-  Scans.under(cards(member).as_parents()).writable()
+  Scans.under(editable_cards(member).as_parents()).writable()
 }

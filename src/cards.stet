@@ -9,8 +9,8 @@ import server/row_ids { Id }
 import server/verbs { Verbs }
 import ./access { Cards, Engineer, Member }
 import ./inputs { Paging }
-import ./kanban { Refusal, Stage, State }
-import ./loops
+import ./kanban { Outcome, Refusal, Scan, Stage, State }
+import ./loops { Loop }
 import ./refills
 
 pub fn add_routes(edit router: http.Router<Text>) {
@@ -45,20 +45,23 @@ data NewCard is Json { code: Code, stage: FirstStage, since: Moment? = none }
 // A card joins on a full bin at the line, or on an empty one, whose first fill is ordered at once.
 fn add_card(engineer: Engineer, edit tx: Tx, id: Int, new: NewCard) -> Created<Card> {
   home = loops.find(engineer.member, edit tx, id)
-  since = new.since else Clock.now()
-  inputs.check_not_in_future("since", since)
-  card = tx.execute_one<Card>("""
-    insert into {access.cards(engineer.member)} (loop_id, code, stage, since)
-    values ({home.id}, {new.code}, {new.stage.stage}, {since})
-    on conflict (factory_id, code) do nothing returning *
-    """)
-    else fail error.conflict("a card already has that code", code: "code_taken")
-
+  card = insert(engineer, edit tx, home, new)
   if new.stage == :emptied {
     refills.order(engineer.member, edit tx, card, is_first_fill: true)
   }
 
   Created(card)
+}
+
+fn insert(engineer: Engineer, edit tx: Tx, home: Loop, new: NewCard) -> Card {
+  since = new.since else Clock.now()
+  inputs.check_not_in_future("since", since)
+  tx.execute_one<Card>("""
+    insert into {access.editable_cards(engineer.member)} (loop_id, code, stage, since)
+    values ({home.id}, {new.code}, {new.stage.stage}, {since})
+    on conflict (factory_id, code) do nothing returning *
+    """)
+    else fail error.conflict("a card already has that code", code: "code_taken")
 }
 
 data Filter is http.Query { loop_id: Int? = none, stage: Stage? = none }
@@ -86,15 +89,22 @@ fn retire(engineer: Engineer, edit tx: Tx, code: Code) -> Card {
   save(engineer.member, edit tx, card, state)
 }
 
+// Returns what the scan did, and the card as it now is.
+pub fn apply_scan(member: Member, edit tx: Tx, card: Card, scan: Scan) -> (Outcome, Card) {
+  var state = copy card.state.value
+  outcome = state.apply(scan) catch refusal { fail refused(card, refusal) }
+  (outcome, save(member, edit tx, card, state))
+}
+
 // Saves the card's new state, and returns the card as it now is.
-pub fn save(member: Member, edit tx: Tx, card: Card, state: State) -> Card {
+fn save(member: Member, edit tx: Tx, card: Card, state: State) -> Card {
   if state == card.state.value { return card }
   changed = Card { ..copy card, state: format.Flat(state), overtaken: 0 }
-  tx.save(access.cards(member), card, changed)
+  tx.save(access.editable_cards(member), card, changed)
   changed
 }
 
-pub fn refused(card: Card, refusal: Refusal) -> error.Error {
+fn refused(card: Card, refusal: Refusal) -> error.Error {
   stage = card.state.value.stage
   reason: error.Sentence = match refusal {
     :retired => "the card is retired"

@@ -39,7 +39,7 @@ pub type State {
 pub State is Json
 pub State is Row
 
-pub fn State.new(stage: Stage, since: Moment) -> State { State { stage, since, is_retired: false } }
+fn State.new(stage: Stage, since: Moment) -> State { State { stage, since, is_retired: false } }
 
 // What a new scan means, or none if it's out of order. One missed scan within a trip is forgiven.
 // But only a delivered bin can be emptied, or a second scan of an empty one could pass for that.
@@ -61,6 +61,13 @@ table meaning(current: Stage, scanned: Stage) -> Outcome? {
 // with the same time go by their order in a trip.
 pub fn State.has_passed(self, scan: Scan) -> Bool {
   scan.at < @since or (scan.at == @since and Int(scan.stage) <= Int(@stage))
+}
+
+// The card hasn't gone back, so no scan that it had passed can count again.
+pub spec fn State.follows(self, earlier: State) -> Bool {
+  @since >= earlier.since
+    and (not earlier.is_retired or self == earlier)
+    and every scan: Scan { not earlier.has_passed(scan) or @has_passed(scan) }
 }
 
 pub fn State.apply(edit self, scan: Scan) -> Outcome {

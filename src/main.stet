@@ -13,6 +13,7 @@ import ./accounts
 import ./cards
 import ./database
 import ./factories
+import ./kanban
 import ./loops
 import ./missing
 import ./recommendations
@@ -20,6 +21,37 @@ import ./refills
 import ./scans
 import ./stock
 import ./trip_times
+
+// Whichever route saves a card's state, a scan or a retirement made that state.
+claim before cards.save(_, _, _, state) inside db.change {
+  any kanban.State.apply(made, _) returned _ { made == state }
+    or any kanban.State.retire(made) returned _ { made == state }
+}
+
+// It follows the state that was read in the same request.
+claim before cards.save(_, _, card, state) inside db.change {
+  last cards.find returned card and state.follows(card.state.value)
+}
+
+// No route can go around `save`. Those in access only read cards, and those in missing only count
+// overtakings.
+claim never uses access.editable_cards except [
+  access.cards,
+  access.scans,
+  cards.insert,
+  cards.save,
+  missing.record_move,
+  missing.mark_found,
+]
+
+// A refill is only ordered for a card that's new, or that a scan has just emptied.
+claim before refills.order(_, _, card, is_first_fill) inside db.change {
+  if is_first_fill {
+    last cards.insert returned card
+  } else {
+    last cards.apply_scan returned scanned and scanned.0 == :ordered and scanned.1 == card
+  }
+}
 
 fn add_routes(edit router: http.Router<Text>) {
   factories.add_routes(edit router)

@@ -31,14 +31,14 @@ pub fn record_move(member: Member, edit tx: Tx, mover: Card, to: Stage) {
   from = mover.state.value
   batch = loops.find(member, edit tx, mover.loop_id).settings.value.batch_seconds * 1s
   tx.execute("""
-    update {access.cards(member)} set overtaken = overtaken + 1
+    update {access.editable_cards(member)} set overtaken = overtaken + 1
     where loop_id = {mover.loop_id} and not is_retired
       and stage = any({stages_left(from.stage, to)}) and since < {from.since - batch}
     """)
 }
 
 pub fn missing_cards(member: Member) -> sql.Rows<Cards> {
-  access.cards(member).read_only().where("""
+  access.cards(member).where("""
     not is_retired and overtaken >=
       (select missing_after from {access.loops(member)} where parts_loop.id = card.loop_id)
     """)
@@ -56,6 +56,6 @@ fn list_missing(member: Member, edit tx: Tx, filter: Filter, paging: Paging) -> 
 fn mark_found(member: Member, edit tx: Tx, code: Code) -> Card {
   card = cards.find(member, edit tx, code)
   found = Card { ..copy card, overtaken: 0 }
-  tx.save(access.cards(member), card, found)
+  tx.save(access.editable_cards(member), card, found)
   found
 }

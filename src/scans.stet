@@ -25,14 +25,19 @@ fn scan_card(member: Member, edit tx: Tx, code: Code, new: NewScan) -> Scanned {
   claim before refills.order(_, _, _, _) { kanban.State.apply returned :ordered }
   claim refills.order.calls.size <= 1
 
+  // It's judged by the scanner's time and not by ours, and an order that's reported has been made.
+  claim before kanban.State.apply(_, judged) {
+    judged == Scan { stage: new.stage, at: new.scanned_at }
+  }
+
+  claim if succeeds { (result.outcome == :ordered) == (refills.order returned _) }
+
   before = cards.find(member, edit tx, code)
   member.check_may_scan(new.stage)
   inputs.check_not_in_future("scanned_at", new.scanned_at)
 
   scan = Scan { stage: new.stage, at: new.scanned_at }
-  var state = copy before.state.value
-  outcome = state.apply(scan) catch refusal { fail cards.refused(before, refusal) }
-  card = cards.save(member, edit tx, before, state)
+  (outcome, card) = cards.apply_scan(member, edit tx, before, scan)
   match outcome {
     :ordered => refills.order(member, edit tx, card)
     :moved => refills.record_step(member, edit tx, card)
