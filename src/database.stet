@@ -135,5 +135,47 @@ pub Migrations is db.Schema {
         alter table parts_loop add spare_bins bigint not null default 1 check (spare_bins >= 0)
         """,
     ),
+
+    // If a card went back, in time or in its trip, an old scan could count again.
+    db_rules.on_update(
+      "card_moves_forward",
+      "card",
+      """
+        case
+          when new.stage = old.stage then new.since = old.since
+          when new.stage = 'emptied' then old.stage = 'delivered' and new.since > old.since
+          when new.stage = 'collected' then old.stage = 'emptied' and new.since >= old.since
+          else old.stage <> 'delivered' and new.since >= old.since
+        end
+        """,
+    ),
+    db_rules.on_update("retired_in_place", "card", "not new.is_retired or new.stage = old.stage"),
+    db.step(
+      "index_refill_by_emptying",
+      """
+        create unique index concurrently if not exists one_refill_per_emptying
+          on refill (factory_id, card_code, emptied_at)
+        """,
+    ),
+
+    // A refill's loop says which supplier sees it, and its times are what's replayed.
+    db_rules.on_insert(
+      "refill_matches_card",
+      "refill",
+      """
+        exists (
+          select 1 from card
+          where factory_id = new.factory_id and code = new.card_code and loop_id = new.loop_id
+            and stage = 'emptied' and since = new.emptied_at)
+        """,
+    ),
+    db_rules.on_update(
+      "refill_history_is_final",
+      "refill",
+      """
+        old.status = 'open' and new.loop_id = old.loop_id and new.card_code = old.card_code
+          and new.emptied_at = old.emptied_at and new.is_first_fill = old.is_first_fill
+        """,
+    ),
   ]
 }

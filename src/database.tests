@@ -4,13 +4,18 @@ import sql
 import server/db
 import server/scenarios
 import server/test_db
-import ./scene { add_factory, test_keys, with_server }
+import ./scene { add_factory, minute, test_keys, with_server }
 
 with scenarios, Keys, KeyChecks = test_keys()
 
-fn is_refused_by(rule: Str, write: sql.Statement) -> Bool {
+fn is_refused_by(rule: Str, write: sql.Statement, then: sql.Statement? = none) -> Bool {
   with db.Pool = db.new_pool(), db.Db = test_db.of_scene() {
-    db.transaction(tx => tx.execute(write)) catch e { return e.operator_message().contains(rule) }
+    db.transaction(tx => {
+      tx.execute(write)
+      if then is some(second) { tx.execute(second) }
+    }) catch e {
+      return e.operator_message().contains(rule)
+    }
   }
 
   false
@@ -42,4 +47,75 @@ test "the database refuses a write that breaks a rule" {
         """,
     )
   })
+}
+
+test "the database lets a card move on in its trip or begin another, and never go back" {
+  with_server(() => {
+    bolts = add_factory().add_loop()
+    stages = ["emptied", "collected", "filled", "delivered"]
+    _ = bolts.add_card("A")
+    for from, current in stages {
+      expect bolts.factory.scan("A", current, 10).text_at("card.stage") == current
+      for to, stage in stages {
+        for at in [9, 10, 11] {
+          is_forward = (to > from and at >= 10) or (from == 3 and to == 0 and at > 10)
+          if is_forward or (to == from and at == 10) { continue }
+
+          // The refill has to agree with the stage, or bin_away_has_refill would refuse it first.
+          delivered_at = if stage == "delivered" { some(minute(10)) } else { none }
+          expect is_refused_by(
+            "card_moves_forward",
+            "update card set stage = {stage}, since = {minute(at)}",
+            then: "update refill set delivered_at = {delivered_at}",
+          )
+        }
+      }
+    }
+  })
+}
+
+test "the database refuses to retire a full bin by calling it empty" {
+  with_server(() => {
+    _ = add_factory().add_loop().add_card("A")
+    expect is_refused_by(
+      "retired_in_place",
+      "update card set stage = 'emptied', since = now(), is_retired = true",
+    )
+  })
+}
+
+test "the database keeps one refill for each emptying, in its card's loop and with its real times" {
+  with_server(() => {
+    factory = add_factory()
+    (bolts, nuts) = (factory.add_loop("bolts"), factory.add_loop("nuts"))
+    _ = bolts.add_card("A")
+    factory.trip("A", 10, 30)
+    expect is_refused_by("one_refill_per_emptying", refill(bolts.id, 10))
+    expect is_refused_by("refill_history_is_final", "update refill set delivered_at = collected_at")
+
+    empty: sql.Statement = "update card set stage = 'emptied', since = {minute(50)}"
+    expect is_refused_by("refill_matches_card", empty, then: refill(nuts.id, 50))
+    expect is_refused_by("refill_matches_card", empty, then: refill(bolts.id, 51))
+
+    expect factory.scan("A", "emptied", 50).text_at("outcome") == "ordered"
+    expect is_refused_by(
+      "refill_history_is_final",
+      "update refill set emptied_at = now() where status = 'open'",
+    )
+    expect is_refused_by(
+      "refill_history_is_final",
+      "update refill set loop_id = {nuts.id} where status = 'open'",
+    )
+    expect is_refused_by(
+      "refill_history_is_final",
+      "update refill set is_first_fill = true where status = 'open'",
+    )
+  })
+}
+
+fn refill(loop_id: Int, emptied_at: Int) -> sql.Statement {
+  """
+    insert into refill (factory_id, loop_id, card_code, is_first_fill, emptied_at)
+    select factory_id, {loop_id}, code, false, {minute(emptied_at)} from card
+    """
 }
