@@ -4,6 +4,7 @@
 - **How is a full bin that's lost for good written off?** SPEC.md retires only empty bins, and no exception is made. Its card stays active, and is reported as missing. To be rid of it, an engineer scans it on to `emptied` and retires it, which the replay counts as one bin consumed.
 - **When is the line waiting?** Scans don't say when a bin is opened, or when a shift ends. So the line is taken to wait whenever it has no full bin, even at night. That errs toward more bins.
 - **Do scanners work offline for long?** Scans are judged as they arrive, and never again. If a bin's `filled` and `delivered` scans both arrive after its next `emptied` one, that was taken for a repeat, and has to be sent again. Until then nothing is ordered, and the bin's collection is refused.
+- **May a supplier know how many loops, accounts and factories there are?** Those are numbered in turn, since people type their ids. So a supplier's own ids tell it how many were set up earlier, though nothing about them. Hiding that would take long ids, like those of cards.
 
 ## Rules that must always hold
 1. Every active card is in exactly one stage.
@@ -11,12 +12,13 @@
 3. A card is retired only when its bin is empty, and then it never moves again.
 4. A reduction is never recommended if the replay shows it would have left the line waiting.
 5. Every active card whose bin is away from the line has one refill on order.
-6. Nobody sees or changes another factory's data, and a supplier reaches only the loops that it supplies.
+6. Nobody sees or changes another factory's data, and a supplier reaches only the loops that it supplies. Its replies don't depend on what's in the others.
 
 ## Other rules
 - A time more than a minute ahead of the server's clock is refused. A scanner whose clock is behind has its scans taken as stale, if that dates them before the card's last move.
 - Scans with the same time count in the order of a trip, but a bin can't be emptied at the very time that it was delivered.
 - A card's list of scans has the repeated and stale ones, but not those that were refused.
+- The id of a card, a refill or a scan is unique in its factory, and grows with time. It has up to 16 digits, and says nothing of how many others there are.
 - A card's code is 1 to 64 ASCII letters, digits, hyphens or underscores, and case matters. A factory never reuses one, and retired cards stay in its list.
 - A new scan of a retired card is 409 `retired`. Retiring it again changes nothing. Its refill's `canceled_at` is never before its `emptied_at`.
 - A factory has one loop for each part and station. Changing `parts_per_bin` also changes the stock in bins that are already full, and a new supplier takes over the loop's open refills and history.

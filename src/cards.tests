@@ -95,3 +95,12 @@ test "when a bin is filled as its card is retired, only one of those happens" {
     expect factory.get("cards/A").text_at("stage") == if is_retired { "emptied" } else { "filled" }
   })
 }
+
+test "factories that add cards at once all get them, with ids of their own" {
+  with_server(() => {
+    homes = [add_factory("North").add_loop(), add_factory("South").add_loop()]
+    ids = tasks.map_index(6, i => homes[i % 2].add_card("bin{i}", "emptied").int_at("id"))
+    expect Set.of(ids).size == 6
+    for home in homes { expect home.factory.refilled("") == home.factory.cards("") }
+  })
+}

@@ -177,5 +177,57 @@ pub Migrations is db.Schema {
           and new.emptied_at = old.emptied_at and new.is_first_fill = old.is_first_fill
         """,
     ),
+
+    // The gaps in serial ids would let a supplier count its rivals' bins, orders and scans. So an
+    // id is the time in microseconds. A factory's writes take turns, which keeps its ids in order.
+    db.step(
+      "create_id_from_clock",
+      """
+        create function id_from_clock() returns trigger language plpgsql as $$
+        declare last_id bigint;
+        begin
+          execute format('select max(id) from %I where factory_id = $1', tg_table_name)
+            into last_id using new.factory_id;
+          new.id := greatest(extract(epoch from clock_timestamp()) * 1000000, last_id + 1);
+          return new;
+        end $$
+        """,
+    ),
+    db.step(
+      "index_refill_by_id",
+      "create unique index concurrently if not exists refill_by_id on refill (factory_id, id)",
+    ),
+    db.step(
+      "number_refills_by_clock",
+      """
+        alter table refill drop constraint refill_pkey,
+          add constraint refill_pkey primary key using index refill_by_id;
+        create trigger set_id before insert on refill for each row execute function id_from_clock()
+        """,
+    ),
+    db.step(
+      "index_scan_by_id",
+      "create unique index concurrently if not exists scan_by_id on scan (factory_id, id)",
+    ),
+    db.step(
+      "number_scans_by_clock",
+      """
+        alter table scan drop constraint scan_pkey,
+          add constraint scan_pkey primary key using index scan_by_id;
+        create trigger set_id before insert on scan for each row execute function id_from_clock()
+        """,
+    ),
+
+    // The library needs a card's id to be unique across factories, so all new cards take turns.
+    db.step(
+      "number_cards_by_clock",
+      """
+        create function next_card_id() returns bigint language sql as $$
+          select pg_advisory_xact_lock(hashtext('next_card_id'));
+          select greatest(extract(epoch from clock_timestamp()) * 1000000, max(id) + 1) from card
+        $$;
+        alter table card alter id set default next_card_id()
+        """,
+    ),
   ]
 }

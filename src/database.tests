@@ -4,7 +4,8 @@ import sql
 import server/db
 import server/scenarios
 import server/test_db
-import ./scene { add_factory, minute, test_keys, with_server }
+import ./main as service
+import ./scene { add_factory, minute, staff_factory, test_keys, with_server }
 
 with scenarios, Keys, KeyChecks = test_keys()
 
@@ -118,4 +119,27 @@ fn refill(loop_id: Int, emptied_at: Int) -> sql.Statement {
     insert into refill (factory_id, loop_id, card_code, is_first_fill, emptied_at)
     select factory_id, {loop_id}, code, false, {minute(emptied_at)} from card
     """
+}
+
+test "rows from before ids were times keep their ids, and are listed before new ones" {
+  first_release = Migrations.steps[..13]
+  old_rows: Sql = """
+    insert into factory (name) values ('North');
+    insert into parts_loop (factory_id, part, station, parts_per_bin) values (1, 'M8', 'Press', 50);
+    with added as (
+      insert into card (factory_id, loop_id, code, stage, since)
+      values (1, 1, 'old', 'collected', '2027-01-02Z'))
+    insert into refill (factory_id, loop_id, card_code, is_first_fill, emptied_at, collected_at)
+    values (1, 1, 'old', false, '2027-01-01Z', '2027-01-02Z')
+    """
+  test_db.run(service.main, first_release, inserts: [old_rows], () => {
+    factory = staff_factory(1, "North")
+    expect factory.scan("old", "delivered", 10).int_at("card.id") == 1
+    expect factory.add_loop().add_card("new", "emptied").int_at("id") > minute(0).micros()
+    expect factory.scan("old", "emptied", 20).text_at("outcome") == "ordered"
+    expect factory.cards("") == ["old", "new"] and factory.refilled("") == ["old", "new", "old"]
+
+    next = factory.get("refills?limit=2").text_at("next")
+    expect factory.refilled("after={next}") == ["old"]
+  })
 }

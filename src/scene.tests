@@ -42,6 +42,10 @@ pub data TestFactory {
 
 pub fn add_factory(name: Str = "North") -> TestFactory {
   id = integrator().post("/factories", json.object().put("name", name).finish()).int_at("id")
+  staff_factory(id, name)
+}
+
+pub fn staff_factory(id: Int, name: Str) -> TestFactory {
   (_, engineer) = add_account(id, "{name} engineer", "engineer")
   (_, operator) = add_account(id, "{name} operator", "operator")
   (supplier_id, supplier) = add_account(id, "{name} supplier", "supplier")
