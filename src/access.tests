@@ -30,11 +30,17 @@ fn set_up_factory(name: Str) -> Customer {
   _ = factory.retire("{name}-retired")
 
   engineers_only = "POST PATCH /factories/:factory/* except /factories/:factory/cards/:code/scans /factories/:factory/cards/:code/found"
+  reports = "GET /factories/:factory/recommendations /factories/:factory/loops/:id/recommendation"
   Customer {
     people: [factory.engineer, factory.operator, factory.supplier],
     staff: [integrator()],
     staff_only: ["/factories", "/accounts/*"],
-    refused: [(factory.operator, engineers_only), (factory.supplier, engineers_only)],
+    refused: [
+      (factory.operator, engineers_only),
+      (factory.supplier, engineers_only),
+      (factory.operator, reports),
+      (factory.supplier, reports),
+    ],
   }
 }
 

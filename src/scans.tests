@@ -49,6 +49,34 @@ test "a repeated scan orders nothing, even after the bin has come back" {
   })
 }
 
+test "a repeat is known after its time has been stored, however odd or precise that is" {
+  with_server(() => {
+    factory = add_factory()
+    card = `{"code":"A","stage":"delivered","since":"0000-01-01T00:00:00Z"}`
+    expect factory.engineer.post("{factory.add_loop().path}/cards", card).status() == 201
+    at = each(
+      "2027-02-01T00:00:00.000000400Z",
+      "2027-02-01T00:00:00.999999999+05:45",
+      "1969-12-31T23:59:59.9999995Z",
+      "0000-01-01T00:00:01Z",
+    )
+    scans = [
+      ("emptied", "ordered"),
+      ("emptied", "repeated"),
+      ("filled", "moved"),
+      ("delivered", "moved"),
+      ("emptied", "stale"),
+    ]
+    for (stage, outcome) in scans {
+      body = json.object().put("stage", stage).put("scanned_at", at).finish()
+      expect factory.operator.post("{factory.path}/cards/A/scans", body).text_at("outcome")
+        == outcome
+    }
+
+    expect factory.refilled("") == ["A"]
+  })
+}
+
 test "a refused scan changes nothing" {
   with_server(() => {
     factory = add_factory()
