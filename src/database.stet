@@ -136,20 +136,21 @@ pub Migrations is db.Schema {
         """,
     ),
 
-    // If a card went back, in time or in its trip, an old scan could count again.
+    // If a card went back, in time or in its trip, an old scan could count again. Nor may it move
+    // as it's retired.
     db_rules.on_update(
       "card_moves_forward",
       "card",
       """
         case
           when new.stage = old.stage then new.since = old.since
+          when new.is_retired then false
           when new.stage = 'emptied' then old.stage = 'delivered' and new.since > old.since
           when new.stage = 'collected' then old.stage = 'emptied' and new.since >= old.since
           else old.stage <> 'delivered' and new.since >= old.since
         end
         """,
     ),
-    db_rules.on_update("retired_in_place", "card", "not new.is_retired or new.stage = old.stage"),
     db.step(
       "index_refill_by_emptying",
       """
@@ -186,8 +187,10 @@ pub Migrations is db.Schema {
         create function id_from_clock() returns trigger language plpgsql as $$
         declare last_id bigint;
         begin
-          execute format('select max(id) from %I where factory_id = $1', tg_table_name)
-            into last_id using new.factory_id;
+          case tg_table_name
+            when 'refill' then last_id := max(id) from refill where factory_id = new.factory_id;
+            when 'scan' then last_id := max(id) from scan where factory_id = new.factory_id;
+          end case;
           new.id := greatest(extract(epoch from clock_timestamp()) * 1000000, last_id + 1);
           return new;
         end $$

@@ -79,7 +79,7 @@ test "the database refuses to retire a full bin by calling it empty" {
   with_server(() => {
     _ = add_factory().add_loop().add_card("A")
     expect is_refused_by(
-      "retired_in_place",
+      "card_moves_forward",
       "update card set stage = 'emptied', since = now(), is_retired = true",
     )
   })
