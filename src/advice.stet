@@ -92,9 +92,10 @@ fn usual_time(history: [Consumed]) -> Duration {
 // A scanner's clock may be ahead of ours, and what's expected was still away at its last scan.
 fn horizon(history: [Consumed], now: Moment) -> Moment {
   claim result >= now and every bin in history { bin.emptied_at < result }
+  claim result == now or any bin in history { result == bin.emptied_at + 1us }
 
-  latest_emptying = history.max_by(bin => bin.emptied_at)?.emptied_at else now
-  max(now, latest_emptying + 1us)
+  latest = history.max_by(bin => bin.emptied_at) else return now
+  max(now, latest.emptied_at + 1us)
 }
 
 pub type Action = increase | reduce | keep | too_few_trips
