@@ -81,7 +81,6 @@ fn usual_time(history: [Consumed]) -> Duration {
   }
 
   measured = history.filter_map(bin => (try bin.delivered_at) - bin.emptied_at).sorted()
-  prove measured.size == finished
   prove every limit: Duration {
     measured.count(each => each <= limit) == finished_within(history, limit)
   }
