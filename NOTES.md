@@ -25,5 +25,6 @@
 - A missing card stays in its stage, but its parts aren't counted as stock, and its bin isn't one of those in use.
 - Reports look back 1 to 366 days. Trip times cover the refills delivered in that time, by the wall clock, and a percentile is the nearest rank.
 - A reduction needs 10 finished trips in the period, and at least one for each bin in use. An increase doesn't.
+- A replay covers the refills that were open at any time in the period. One that began earlier is replayed from the period's start.
 - A new card's first fill counts in trip times, but isn't replayed as consumption.
 - An undelivered refill is replayed with the median trip time, or with none if no trip has finished. If it's open and its card isn't missing, it lasts at least until now, and past the loop's latest emptying, which a scanner may have dated ahead.

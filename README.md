@@ -72,12 +72,29 @@ The 409 is `out_of_order`, and asks for the missed step to be scanned first.
 NOTES.md has the finer rules, and the open questions.
 
 ## What's proved, checked and tested
-**Proved** of the functions that decide:
-- A scan orders a refill only when a delivered bin is emptied after it arrived, and never orders two. A scan that has moved a card does nothing if it's sent again, whatever came in between.
+The proofs can't see which rows a SQL statement reads or writes, so each stops there.
+
+**Proved of scans and retirement:**
+- A scan orders a refill exactly when a delivered bin is emptied after it arrived, by the scanner's time, and never orders two. A scan that has moved a card does nothing if it's sent again, whatever came in between.
 - A card can be retired exactly when it's `emptied` or `collected`, and no scan moves it afterward.
-- The stock's four stages add up to the number of cards that were loaded.
-- The replay reports no waits exactly when a bin is at the line at every moment. A recommended reduction would never have left the line waiting on the trips that were replayed, even without its spare bins. Choosing those trips, and counting the bins in use, is only tested.
+- In every route, a card is saved only with a state that a scan or a retirement made, and that never goes back from the one that was read. A refill is ordered only for a new card, or for one that a scan has just emptied. Adding a card and counting overtakings are the only other writes to cards, and what those write is only tested.
 
-**Checked by the database at each write:** a card has exactly one stage, a retired card is empty and never changes, and a card has one open refill if it's active and away from the line, and otherwise none.
+**Proved of the stock,** for the cards that were loaded: each is counted once, under its own stage, and a stage's parts are those in its full bins that aren't missing.
 
-**Only tested:** loading and saving, who may reach what, overtaking, the parts in stock, trip times, how often and how long the line waits, scans that race or meet a crash, and reports on a year of half a million trips.
+**Proved of a recommendation,** for the refills and the stock that were loaded:
+- Every bin that was consumed in the period is replayed. A delivered trip keeps its real times, from the period's start on. Any other takes the median time, or lasts until now if that's longer and it's still expected.
+- A replay reports no waits exactly when a bin is at the line at every moment.
+- `action`, `recommended_bins` and `replays` come from one replay, and agree. A change is shown with its own replay, and no replay with the recommended bins or more has a wait.
+- A reduction would never have left the line waiting, even without its spare bins. It keeps more bins than were away at any one time in the period, counting the trips that were delivered or are still expected, and more than are expected now.
+- A reduction is recommended whenever there's a bin too many and enough trips to show it, and an increase whenever bins were consumed and those in use would have left the line waiting.
+
+**Checked by the database at each write:**
+- A card has exactly one stage. It only moves on in its trip, or from `delivered` to a later `emptied`, and its `since` never goes back.
+- A card is retired only if it was already empty, and then it never changes.
+- A card has one open refill if it's active and away from the line, and otherwise none. It never has two refills for one emptying.
+- A refill has its card's loop and time of emptying, and never changes once it's delivered or canceled.
+
+**Only tested:**
+- Loading and saving, including which refills are loaded for a replay, and which cards are missing. src/model.tests compares those with a plain model.
+- Who may reach what. src/suppliers.tests expects a supplier to get the same replies on every route, with and without another loop's cards, scans and refills. It doesn't compare how long they take, and the id of a supplier's own loop does tell how many were set up before it.
+- Trip times, how often and how long the line waits, scans that race or meet a crash, and reports on a year of half a million trips.
