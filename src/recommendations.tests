@@ -53,6 +53,21 @@ test "refills that haven't come back rule out a reduction too" {
   })
 }
 
+test "replacing the cards of overdue bins doesn't hide that the line was left waiting" {
+  with_server(() => {
+    bolts = steady_loop(6)
+    for i in 0..6 { _ = bolts.factory.scan("bin{i}", "emptied", 1000 + 60 * i) }
+    expect summary(bolts) == "increase 6 to 8"
+
+    for i in 0..6 {
+      _ = bolts.factory.retire("bin{i}")
+      _ = bolts.add_card("new{i}", "emptied")
+    }
+
+    expect summary(bolts) == "increase 6 to 8"
+  })
+}
+
 test "overdue bins are still away when a scanner whose clock is ahead empties the last ones" {
   with_server(() => {
     bolts = steady_loop(6)
