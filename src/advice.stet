@@ -8,17 +8,28 @@ import ./trip_times
 pub data Consumed is Row {
   emptied_at: Moment,
   delivered_at: Moment?,
-  is_abandoned: Bool,  // Its card was retired or went missing before the refill was delivered.
+  canceled_at: Moment?,
+
+  // Its card is missing, or had been overtaken when it was retired. So it was lost or set aside,
+  // and the time that it's been gone says nothing of how long a refill takes.
+  is_stray: Bool,
 } where emptied_at <= (delivered_at else emptied_at) and emptied_at < year_10000
 
 // RFC 3339 has no times from then on. The proofs need a moment after each emptying.
 const year_10000 = Moment.from_seconds(253_402_300_800)
 
-pub spec fn Consumed.is_expected(self) -> Bool { @delivered_at is none and not @is_abandoned }
+pub spec fn Consumed.is_expected(self) -> Bool {
+  @delivered_at is none and @canceled_at is none and not @is_stray
+}
 
 // What the scans themselves say about a moment in the past, with nothing estimated.
 pub spec fn Consumed.was_away(self, at: Moment) -> Bool {
-  @emptied_at <= at and if @delivered_at is some(back_at) { at < back_at } else { @is_expected() }
+  @emptied_at <= at
+    and if @delivered_at is some(back_at) {
+      at < back_at
+    } else {
+      not @is_stray and not (@canceled_at is some(ended_at) and ended_at <= at)
+    }
 }
 
 // Returns the trips to replay, from `start` on. A refill that hasn't been delivered is given the
@@ -60,10 +71,11 @@ fn Consumed.back_at(self, usual: Duration, until: Moment) -> Moment {
   // A delivered trip keeps its real time, and one that's still expected isn't over yet.
   claim if @delivered_at is some(at) { result == at }
   claim if @is_expected() { result == max(@emptied_at + usual, until) }
-  claim if @delivered_at is none and @is_abandoned { result == @emptied_at + usual }
+  claim if @delivered_at is none and not @is_expected() { result == @emptied_at + usual }
 
   expected_at = @emptied_at + usual
-  @delivered_at else if @is_abandoned { expected_at } else { max(expected_at, until) }
+  is_abandoned = @is_stray or @canceled_at is not none
+  @delivered_at else if is_abandoned { expected_at } else { max(expected_at, until) }
 }
 
 spec fn finished_within(history: [Consumed], limit: Duration) -> Int {

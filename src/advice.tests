@@ -1,15 +1,20 @@
 fn minute(n: Int) -> Moment { Moment.epoch() + n * 1m }
 fn trip(start: Int, end: Int) -> Trip { Trip { emptied_at: minute(start), back_at: minute(end) } }
 
-fn consumed(start: Int, end: Int?, is_abandoned: Bool = false) -> Consumed {
-  Consumed { emptied_at: minute(start), delivered_at: end.map(n => minute(n)), is_abandoned }
+fn consumed(start: Int, end: Int?, canceled: Int? = none, is_stray: Bool = false) -> Consumed {
+  Consumed {
+    emptied_at: minute(start),
+    delivered_at: end.map(n => minute(n)),
+    canceled_at: canceled.map(n => minute(n)),
+    is_stray,
+  }
 }
 
 test "an unfinished trip takes the usual time, unless it's overdue and still expected" {
   (unfinished, replayed) = each(
     (consumed(95, none), trip(95, 115)),
     (consumed(10, none), trip(10, 100)),
-    (consumed(10, none, is_abandoned: true), trip(10, 30)),
+    (consumed(10, none, is_stray: true), trip(10, 30)),
   )
   history = [consumed(1, 11), consumed(2, 92), consumed(3, 23), unfinished]
   expect trips_to_replay(history, minute(0), minute(100))
@@ -17,7 +22,7 @@ test "an unfinished trip takes the usual time, unless it's overdue and still exp
 }
 
 test "a bin that was away when the period began is away from its start" {
-  history = [consumed(40, 60), consumed(10, none, is_abandoned: true), consumed(10, none)]
+  history = [consumed(40, 60), consumed(10, none, is_stray: true), consumed(10, none)]
   expect trips_to_replay(history, minute(50), minute(100)) == [trip(50, 60), trip(50, 100)]
 }
 

@@ -232,5 +232,11 @@ pub Migrations is db.Schema {
         alter table card alter id set default next_card_id()
         """,
     ),
+
+    // Whether other cards had passed a refill's card when it was retired.
+    db.step(
+      "note_overtaking_at_cancel",
+      "alter table refill add was_overtaken boolean not null default false",
+    ),
   ]
 }

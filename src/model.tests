@@ -16,7 +16,7 @@ data Card {
   stage: Stage,
   since: Int = 0,
   is_retired: Bool = false,
-  overtaken: Int = 0,
+  overtaken: Int = 0,  // It stays as it was when the card was retired.
 }
 
 data Refill { card: Int, is_first_fill: Bool, emptied_at: Int, delivered_at: Int? = none }
@@ -48,6 +48,7 @@ fn Model.scan(edit self, scan: Scan) -> Text {
   if outcome != "ordered" and outcome != "moved" { return outcome }
 
   for edit other in @cards {
+    if other.is_retired { continue }
     is_ahead = other.loop_id == was.loop_id and other.since + 5 < was.since
     if is_ahead and (other.stage == was.stage or from < Int(other.stage) < to) {
       other.overtaken += 1
@@ -89,7 +90,10 @@ fn Model.expect_replay(self, home: TestLoop) {
   times = consumed.filter_map(refill => (try refill.delivered_at) - refill.emptied_at).sorted()
   median = times.get((times.size - 1) / 2) else 0
   trips = consumed.map(refill => {
-    earliest = if @cards[refill.card].is_in_use() { now } else { 0 }
+    // Cards are retired as the scene runs, which is now.
+    card = @cards[refill.card]
+    is_waited_for = if card.is_retired { card.overtaken == 0 } else { not card.is_missing() }
+    earliest = if is_waited_for { now } else { 0 }
     (refill.emptied_at, refill.delivered_at else max(refill.emptied_at + median, earliest))
   })
 
@@ -138,7 +142,7 @@ test "the server agrees with a plain model of two loops" (seed: u64) {
         }
         1 => {
           expect factory.operator.post("{factory.path}/cards/bin{card}/found", "").status() == 200
-          model.cards[card].overtaken = 0
+          if not model.cards[card].is_retired { model.cards[card].overtaken = 0 }
           continue
         }
         2..=4 => copy (rng.choice(sent) else continue)

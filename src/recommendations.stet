@@ -145,9 +145,8 @@ fn Recommendation.new(
 fn load_history(member: Member, edit tx: Tx, parts_loop: Loop, start: Moment) -> List<Consumed> {
   lost = missing.missing_cards(member).where("loop_id = {parts_loop.id}")
   tx.all<Consumed>("""
-    select emptied_at, delivered_at,
-      status = 'canceled' or (status = 'open' and card_code in (select code from {lost}))
-        as is_abandoned
+    select emptied_at, delivered_at, canceled_at,
+      was_overtaken or (status = 'open' and card_code in (select code from {lost})) as is_stray
     from {refills.since(member, parts_loop, start)} where not is_first_fill
     """)
 }

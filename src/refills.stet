@@ -71,7 +71,10 @@ pub fn record_step(member: Member, edit tx: Tx, card: Card) {
 
 // A scanner's clock may be ahead of ours, and a report could miss a refill that ends too early.
 pub fn cancel(member: Member, edit tx: Tx, card: Card) {
-  tx.must_change("update {open_refill(member, card)} set canceled_at = greatest(now(), emptied_at)")
+  tx.must_change("""
+    update {open_refill(member, card)}
+    set canceled_at = greatest(now(), emptied_at), was_overtaken = {card.overtaken > 0}
+    """)
 }
 
 fn open_refill(member: Member, card: Card) -> sql.Writable<Refills> {
