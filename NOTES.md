@@ -28,3 +28,4 @@
 - A replay covers the refills that were open at any time in the period. One that began earlier is replayed from the period's start.
 - A new card's first fill counts in trip times, but isn't replayed as consumption.
 - An undelivered refill is replayed with the median trip time, or with none if no trip has finished. If it's open and its card isn't missing, it lasts at least until now, and past the loop's latest emptying, which a scanner may have dated ahead.
+- A canceled refill lasts at least until it was canceled, unless its card's `overtaken` was above 0 then, as for a bin that was lost or set aside. Where that wasn't recorded, it counts as 0.

@@ -33,7 +33,7 @@ pub spec fn Consumed.was_away(self, at: Moment) -> Bool {
 }
 
 // Returns the trips to replay, from `start` on. A refill that hasn't been delivered is given the
-// usual trip time, or longer if it's still expected and has already taken longer.
+// usual trip time, or as long as it was waited for if that's longer.
 pub fn trips_to_replay(history: [Consumed], start: Moment, now: Moment) -> List<Trip> {
   // Each bin that was consumed in the period, or was away as it began, makes one trip.
   claim result.size == history.count(bin => {
@@ -71,11 +71,15 @@ fn Consumed.back_at(self, usual: Duration, until: Moment) -> Moment {
   // A delivered trip keeps its real time, and one that's still expected isn't over yet.
   claim if @delivered_at is some(at) { result == at }
   claim if @is_expected() { result == max(@emptied_at + usual, until) }
-  claim if @delivered_at is none and not @is_expected() { result == @emptied_at + usual }
+
+  // A stray bin takes the usual time, and any other isn't back before its refill was canceled.
+  claim if @delivered_at is none and @is_stray { result == @emptied_at + usual }
+  claim if @delivered_at is none and not @is_stray and @canceled_at is some(at) {
+    result == max(@emptied_at + usual, at)
+  }
 
   expected_at = @emptied_at + usual
-  is_abandoned = @is_stray or @canceled_at is not none
-  @delivered_at else if is_abandoned { expected_at } else { max(expected_at, until) }
+  @delivered_at else if @is_stray { expected_at } else { max(expected_at, @canceled_at else until) }
 }
 
 spec fn finished_within(history: [Consumed], limit: Duration) -> Int {

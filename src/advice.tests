@@ -10,11 +10,14 @@ fn consumed(start: Int, end: Int?, canceled: Int? = none, is_stray: Bool = false
   }
 }
 
-test "an unfinished trip takes the usual time, unless it's overdue and still expected" {
+test "an unfinished trip takes the usual time, unless it was waited for longer" {
   (unfinished, replayed) = each(
     (consumed(95, none), trip(95, 115)),
     (consumed(10, none), trip(10, 100)),
     (consumed(10, none, is_stray: true), trip(10, 30)),
+    (consumed(10, none, canceled: 11), trip(10, 30)),
+    (consumed(10, none, canceled: 70), trip(10, 70)),
+    (consumed(10, none, canceled: 70, is_stray: true), trip(10, 30)),
   )
   history = [consumed(1, 11), consumed(2, 92), consumed(3, 23), unfinished]
   expect trips_to_replay(history, minute(0), minute(100))

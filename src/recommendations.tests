@@ -91,12 +91,17 @@ test "a loop that left the line waiting is increased, and the new bins aren't ta
 test "once the extra cards are retired, the loop is left alone" {
   with_server(() => {
     bolts = steady_loop(6)
+    (now, is_retired_at_once) = (7 * 24 * 60, each(true, false))
     for i in 0..2 {
-      _ = bolts.factory.scan("bin{i}", "emptied", 1000 + 60 * i)
-      _ = bolts.factory.retire("bin{i}")
+      _ = bolts.factory.scan("bin{i}", "emptied", now + 60 * i)
+      if is_retired_at_once { _ = bolts.factory.retire("bin{i}") }
+      wait(1h)
     }
 
-    for i in 2..6 { bolts.factory.trip("bin{i}", 1000 + 60 * i, 90) }
+    // Otherwise they're set aside while the others go around, and retired later.
+    wait(5h)
+    for i in 2..6 { bolts.factory.trip("bin{i}", now + 60 * i, 90) }
+    for i in 0..2 { _ = bolts.factory.retire("bin{i}") }
     expect summary(bolts) == "keep 4 to 4" and recommendation(bolts).int_at("bins_consumed") == 18
   })
 }
