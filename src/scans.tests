@@ -77,6 +77,17 @@ test "a repeat is known after its time has been stored, however odd or precise t
   })
 }
 
+test "a scan that's dated before year 0 in UTC is refused" {
+  with_server(() => {
+    factory = add_factory()
+    _ = factory.add_loop().add_card("A")
+    body = `{"stage":"delivered","scanned_at":"0000-01-01T00:00:00+01:00"}`
+    reply = factory.supplier.post("{factory.path}/cards/A/scans", body)
+    expect column(factory.get("cards/A/scans"), "scanned_at") == []
+    expect reply.status() == 400 and reply.text_at("field") == "scanned_at"
+  })
+}
+
 test "a refused scan changes nothing" {
   with_server(() => {
     factory = add_factory()
