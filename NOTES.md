@@ -15,7 +15,7 @@
 6. Nobody sees or changes another factory's data, and a supplier reaches only the loops that it supplies. Its replies don't depend on what's in the others.
 
 ## Other rules
-- A time more than a minute ahead of the server's clock is refused. A scanner whose clock is behind has its scans taken as stale, if that dates them before the card's last move.
+- A time more than a minute ahead of the server's clock is refused, as is one before year 0 in UTC. A scanner whose clock is behind has its scans taken as stale, if that dates them before the card's last move.
 - Scans with the same time count in the order of a trip, but a bin can't be emptied at the very time that it was delivered.
 - A card's list of scans has the repeated and stale ones, but not those that were refused.
 - The id of a card, a refill or a scan is unique in its factory, and grows with time. It has up to 16 digits, and says nothing of how many others there are.

@@ -55,7 +55,7 @@ fn add_card(engineer: Engineer, edit tx: Tx, id: Int, new: NewCard) -> Created<C
 
 fn insert(engineer: Engineer, edit tx: Tx, home: Loop, new: NewCard) -> Card {
   since = new.since else Clock.now()
-  inputs.check_not_in_future("since", since)
+  inputs.check_time("since", since)
   tx.execute_one<Card>("""
     insert into {access.editable_cards(engineer.member)} (loop_id, code, stage, since)
     values ({home.id}, {new.code}, {new.stage.stage}, {since})

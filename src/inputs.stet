@@ -19,8 +19,15 @@ pub fn Period.start(self, now: Moment) -> Moment { now - @days * 24h }
 // How far a caller's clock may be ahead of ours.
 const clock_tolerance = 1m
 
-// A card that had moved in the future would ignore every scan until then.
-pub fn check_not_in_future(field: Str, at: Moment) {
+// A time zone can put a time before this, where a reply couldn't show it in RFC 3339.
+const year_0 = Moment.from_seconds(-62_167_219_200)
+
+pub fn check_time(field: Str, at: Moment) {
+  if at < year_0 {
+    fail error.with_field(error.bad_request("is before year 0 in UTC"), field)
+  }
+
+  // A card that had moved in the future would ignore every scan until then.
   if at > Clock.now() + clock_tolerance {
     fail error.with_field(error.bad_request("is in the future"), field)
   }

@@ -34,7 +34,7 @@ fn scan_card(member: Member, edit tx: Tx, code: Code, new: NewScan) -> Scanned {
 
   before = cards.find(member, edit tx, code)
   member.check_may_scan(new.stage)
-  inputs.check_not_in_future("scanned_at", new.scanned_at)
+  inputs.check_time("scanned_at", new.scanned_at)
 
   scan = Scan { stage: new.stage, at: new.scanned_at }
   (outcome, card) = cards.apply_scan(member, edit tx, before, scan)
