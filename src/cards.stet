@@ -80,6 +80,11 @@ pub fn find(member: Member, edit tx: Tx, code: Code) -> Card {
 
 // The bin's refill is canceled with it. Retiring a card again changes nothing.
 fn retire(engineer: Engineer, edit tx: Tx, code: Code) -> Card {
+  // If it succeeds, the card was already retired, or has now been saved as that.
+  claim if succeeds {
+    result.state.value.is_retired and (find returned result or save returned result)
+  }
+
   card = find(engineer.member, edit tx, code)
   var state = copy card.state.value
   if state.is_retired { return card }
@@ -91,6 +96,14 @@ fn retire(engineer: Engineer, edit tx: Tx, code: Code) -> Card {
 
 // Returns what the scan did, and the card as it now is.
 pub fn apply_scan(member: Member, edit tx: Tx, card: Card, scan: Scan) -> (Outcome, Card) {
+  // The rules judge the card as it was read, and what they make of it is saved.
+  claim before State.apply(judged, _) { judged == card.state.value }
+  claim if succeeds {
+    any State.apply(made, _) returned outcome {
+      last save(_, _, card, made) returned saved and result == (outcome, saved)
+    }
+  }
+
   var state = copy card.state.value
   outcome = state.apply(scan) catch refusal { fail refused(card, refusal) }
   (outcome, save(member, edit tx, card, state))
@@ -98,6 +111,9 @@ pub fn apply_scan(member: Member, edit tx: Tx, card: Card, scan: Scan) -> (Outco
 
 // Saves the card's new state, and returns the card as it now is.
 fn save(member: Member, edit tx: Tx, card: Card, state: State) -> Card {
+  claim result.state.value == state
+  claim if state != card.state.value { Tx.save called }
+
   if state == card.state.value { return card }
   changed = Card { ..copy card, state: format.Flat(state), overtaken: 0 }
   tx.save(access.editable_cards(member), card, changed)

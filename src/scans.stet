@@ -32,6 +32,13 @@ fn scan_card(member: Member, edit tx: Tx, code: Code, new: NewScan) -> Scanned {
 
   claim if succeeds { (result.outcome == :ordered) == (refills.order returned _) }
 
+  // No scan is dropped. It's applied to the card that it names, and the reply says what it did.
+  claim if succeeds {
+    last cards.find(_, _, code) returned found
+      and last cards.apply_scan(_, _, found, _) returned applied
+      and applied == (result.outcome, result.card)
+  }
+
   before = cards.find(member, edit tx, code)
   member.check_may_scan(new.stage)
   inputs.check_time("scanned_at", new.scanned_at)

@@ -32,6 +32,10 @@ fn show_stock(member: Member, edit tx: Tx, id: Int) -> Stock {
 }
 
 pub fn load(member: Member, edit tx: Tx, parts_loop: Loop) -> Stock {
+  claim if succeeds {
+    tally(_, parts_loop.settings.value.parts_per_bin) returned result
+  }
+
   lost = missing.missing_cards(member).where("loop_id = {parts_loop.id}")
   bins = tx.all<Bin>("""
     select stage, id in (select id from {lost}) as is_missing
