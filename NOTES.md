@@ -1,9 +1,12 @@
 # Notes
 
 ## Open questions
-- **How is a full bin that's lost for good written off?** SPEC.md retires only empty bins, and no exception is made. Its card stays active, and is reported as missing. To be rid of it, an engineer scans it on to `emptied` and retires it, which the replay counts as one bin consumed.
+- **How long is a bin away if it never comes back?** If it's missing, or was overtaken and then retired, it takes the median trip time, so that a loss isn't taken for slow supply. That can hide a stoppage: if all 6 bins are away for days, and 3 then overtake the others, which are replaced, the advice is to reduce to 5. Counting them as away until they were overtaken would prevent that, but would ask for more bins after most losses. A bin that's retired with nothing having passed it is away until then, so holding back many empties and retiring them together can ask for more bins for the rest of the period.
+- **How is a full bin that's lost for good written off?** SPEC.md retires only empty bins, and no exception is made. Its card stays active, and is reported as missing. To be rid of it, an engineer scans it on to `emptied` and retires it, which the replay counts as one bin consumed. If it was lost as `filled`, that also records a delivery, and so one very long trip, which can ask for a bin more.
 - **When is the line waiting?** Scans don't say when a bin is opened, or when a shift ends. So the line is taken to wait whenever it has no full bin, even at night. That errs toward more bins.
-- **Do scanners work offline for long?** Scans are judged as they arrive, and never again. If a bin's `filled` and `delivered` scans both arrive after its next `emptied` one, that was taken for a repeat, and has to be sent again. Until then nothing is ordered, and the bin's collection is refused.
+- **Do scanners work offline for long?** Scans are judged as they arrive, and never again. If a bin's `filled` and `delivered` scans both arrive after its next `emptied` one, that was taken for a repeat, and has to be sent again. Until then nothing is ordered, and the bin's collection is refused. A true repeat that arrives after the delivery looks just the same, if a slow clock has dated the delivery before it. It then does order a refill, against rule 2. Ignoring a scan that's already in the card's list would stop some of those, but the offline case would then take a new scan, with a later time.
+- **May a `collected` card be retired?** Its bin is empty by its last scan, so it may. But the supplier may have filled it without a scan, or offline. Its refill is then canceled, and its delivery is refused. Allowing only `emptied` would prevent most of that, but a bin lost at the supplier would be harder to retire.
+- **Does the line use its oldest bin first?** That's assumed. If it takes the newest, the full bins behind are soon reported as missing, and drop out of the stock and the bins in use.
 - **May a supplier know how many loops, accounts and factories there are?** Those are numbered in turn, since people type their ids. So a supplier's own ids tell it how many were set up earlier, though nothing about them. Hiding that would take long ids, like those of cards.
 
 ## Rules that must always hold

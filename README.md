@@ -63,29 +63,31 @@ The rest are under `/factories/:factory`, where a GET shows the factory. A suppl
 | `filled` | 409 | repeated | repeated | moved |
 | `delivered` | **ordered** | 409 | 409 | repeated |
 
-The 409 is `out_of_order`, and asks for the missed step to be scanned first.
+The 409 is `out_of_order`, and asks for the missed step to be scanned first. Then scan the refused step anew, with a later time, since a retry with its first time would be `stale`.
 
 **Missing cards.** A card is overtaken when another reaches its stage more than `batch_seconds` after it did, and leaves first. After `missing_after` of those it's missing, until it moves, is found or is retired.
 
-**Recommendations.** The replay empties each bin when it really was emptied, and brings it back when it really came. The line waits whenever all of the bins are away. The `action` is `increase` if the bins in use would have left it waiting, and `reduce` if there are more than the fewest that never wait plus `spare_bins`. Both recommend that sum. Otherwise it's `keep`, or `too_few_trips`. `replays` shows the waits with nearby numbers of bins. Nothing changes until the engineer adds or retires cards.
+**Recommendations.** The replay empties each bin when it really was emptied, and brings it back when it really came. The line waits whenever all of the bins are away. The `action` is `increase` if the bins in use would have left it waiting, and `reduce` if there are more than the fewest that never wait plus `spare_bins`. Both recommend that sum. Otherwise it's `keep`, or `too_few_trips`. `replays` shows the waits with nearby numbers of bins. Nothing changes until the engineer adds or retires cards. Retire each card as its bin is emptied, since bins that are held back look like a stoppage at the supplier until another overtakes them.
 
 NOTES.md has the finer rules, and the open questions.
 
 ## What's proved, checked and tested
 The proofs can't see which rows a SQL statement reads or writes, so each stops there.
 
-**Proved of scans and retirement:**
-- A scan orders a refill exactly when a delivered bin is emptied after it arrived, by the scanner's time, and never orders two. A scan that has moved a card does nothing if it's sent again, whatever came in between.
-- A card can be retired exactly when it's `emptied` or `collected`, and no scan moves it afterward.
+**Proved of scans and retirement,** for requests that aren't refused:
+- A scan orders a refill exactly when a delivered bin is emptied after it arrived, by the scanner's time, and never orders two. A scan that has moved a card does nothing if it's sent again, whatever came in between. Any other is judged afresh, so repeats are only known if the scanners' clocks put them before the delivery.
+- A card is retired only when it's `emptied` or `collected`, and no scan moves it afterward.
+- A scan is judged against the card that it names. What a scan or a retirement makes of a card is saved, and is what the reply shows.
 - In every route, a card is saved only with a state that a scan or a retirement made, and that never goes back from the one that was read. A refill is ordered only for a new card, or for one that a scan has just emptied. Adding a card and counting overtakings are the only other writes to cards, and what those write is only tested.
 
 **Proved of the stock,** for the cards that were loaded: each is counted once, under its own stage, and a stage's parts are those in its full bins that aren't missing.
 
 **Proved of a recommendation,** for the refills and the stock that were loaded:
-- Every bin that was consumed in the period is replayed. A delivered trip keeps its real times, from the period's start on. Any other takes the median time, or lasts until now if that's longer and it's still expected.
+- Every bin that was consumed in the period is replayed. A delivered trip keeps its real times, from the period's start on. Any other takes the median time, or as long as it was waited for if that's longer: until now, or until its card was retired.
+- But a stray bin's undelivered trip takes just the median time, however long it was gone. A bin is stray if its card is missing, or had been overtaken when it was retired.
 - A replay reports no waits exactly when a bin is at the line at every moment.
 - `action`, `recommended_bins` and `replays` come from one replay, and agree. A change is shown with its own replay, and no replay with the recommended bins or more has a wait.
-- A reduction would never have left the line waiting, even without its spare bins. It keeps more bins than were away at any one time in the period, counting the trips that were delivered or are still expected, and more than are expected now.
+- A reduction would never have left the line waiting, even without its spare bins. Apart from strays, it keeps more bins than were away at any one time in the period, and more than are expected now.
 - A reduction is recommended whenever there's a bin too many and enough trips to show it, and an increase whenever bins were consumed and those in use would have left the line waiting.
 
 **Checked by the database at each write:**
@@ -95,6 +97,7 @@ The proofs can't see which rows a SQL statement reads or writes, so each stops t
 - A refill has its card's loop and time of emptying, and never changes once it's delivered or canceled.
 
 **Only tested:**
-- Loading and saving, including which refills are loaded for a replay, and which cards are missing. src/model.tests compares those with a plain model.
+- Which requests are refused, and which scans move a card on in its trip.
+- Loading and saving, including which refills are loaded for a replay, and which cards are missing or stray. src/model.tests compares those with a plain model.
 - Who may reach what. src/suppliers.tests expects a supplier to get the same replies on every route, with and without another loop's cards, scans and refills. It doesn't compare how long they take, and the id of a supplier's own loop does tell how many were set up before it.
 - Trip times, how often and how long the line waits, scans that race or meet a crash, and reports on a year of half a million trips.
