@@ -49,6 +49,53 @@ test "a repeated scan orders nothing, even after the bin has come back" {
   })
 }
 
+test "a repeat that's sent again orders nothing, though a slow clock dated the delivery before it" {
+  with_server(() => {
+    factory = add_factory()
+    _ = factory.add_loop().add_card("A")
+    scans = [
+      ("emptied", 1, "ordered"),
+      ("emptied", 4, "repeated"),
+      ("filled", 2, "moved"),
+      ("emptied", 4, "repeated"),
+      ("delivered", 3, "moved"),
+    ]
+    replies = scans.map(((stage, at, _)) => factory.scan("A", stage, at))
+    expect factory.scan_as(factory.engineer, "A", "emptied", 4).text_at("outcome") == "repeated"
+    for i, reply in replies { expect reply.text_at("outcome") == scans[i].2 }
+    expect factory.scan_as(factory.supplier, "A", "emptied", 4).status() == 403
+    expect factory.cards("stage=delivered") == ["A"] and factory.refilled("") == ["A"]
+    expect column(factory.get("cards/A/scans"), "outcome")
+      == ["repeated", "moved", "repeated", "moved", "repeated", "ordered"]
+
+    expect factory.scan("A", "emptied", 5).text_at("outcome") == "ordered"
+    expect factory.scan("A", "emptied", 4).text_at("outcome") == "stale"
+  })
+}
+
+test "a scan that was refused is judged afresh when it's sent again" {
+  with_server(() => {
+    factory = add_factory()
+    _ = factory.add_loop().add_card("A")
+    _ = factory.scan("A", "emptied", 1)
+    _ = factory.scan("A", "filled", 2)
+    expect factory.scan("A", "emptied", 4).text_at("code") == "out_of_order"
+    _ = factory.scan("A", "delivered", 3)
+    expect factory.scan("A", "emptied", 4).text_at("outcome") == "ordered"
+  })
+}
+
+test "a retired card takes a repeat that's sent again, and refuses a new scan" {
+  with_server(() => {
+    factory = add_factory()
+    _ = factory.add_loop().add_card("A")
+    for at in [1, 4] { _ = factory.scan("A", "emptied", at) }
+    _ = factory.retire("A")
+    expect factory.scan("A", "emptied", 4).text_at("outcome") == "repeated"
+    expect factory.scan("A", "emptied", 5).text_at("code") == "retired"
+  })
+}
+
 test "a repeat is known after its time has been stored, however odd or precise that is" {
   with_server(() => {
     factory = add_factory()
