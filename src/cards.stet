@@ -95,17 +95,23 @@ fn retire(engineer: Engineer, edit tx: Tx, code: Code) -> Card {
 }
 
 // Returns what the scan did, and the card as it now is.
-pub fn apply_scan(member: Member, edit tx: Tx, card: Card, scan: Scan) -> (Outcome, Card) {
+pub fn apply_scan(
+  member: Member,
+  edit tx: Tx,
+  card: Card,
+  scan: Scan,
+  is_listed: Bool,
+) -> (Outcome, Card) {
   // The rules judge the card as it was read, and what they make of it is saved.
-  claim before State.apply(judged, _) { judged == card.state.value }
+  claim before State.apply(judged, _, _) { judged == card.state.value }
   claim if succeeds {
-    any State.apply(made, _) returned outcome {
+    any State.apply(made, _, _) returned outcome {
       last save(_, _, card, made) returned saved and result == (outcome, saved)
     }
   }
 
   var state = copy card.state.value
-  outcome = state.apply(scan) catch refusal { fail refused(card, refusal) }
+  outcome = state.apply(scan, is_listed) catch refusal { fail refused(card, refusal) }
   (outcome, save(member, edit tx, card, state))
 }
 

@@ -70,10 +70,14 @@ pub spec fn State.follows(self, earlier: State) -> Bool {
     and every scan: Scan { not earlier.has_passed(scan) or @has_passed(scan) }
 }
 
-pub fn State.apply(edit self, scan: Scan) -> Outcome {
-  // A refill is ordered exactly when a bin at the line is emptied after it got there.
+// `is_listed` says whether the card's list of scans already has one with this stage and time.
+pub fn State.apply(edit self, scan: Scan, is_listed: Bool) -> Outcome {
+  // A refill is ordered exactly when a new scan empties a bin at the line, after it got there.
   claim (succeeds and result == :ordered)
-    == (old @stage == :delivered and scan.stage == :emptied and scan.at > old @since)
+    == (not is_listed
+      and old @stage == :delivered
+      and scan.stage == :emptied
+      and scan.at > old @since)
 
   // The card goes to the stage that was scanned, or else nothing changes.
   claim if succeeds and result is :ordered | :moved {
@@ -94,6 +98,11 @@ pub fn State.apply(edit self, scan: Scan) -> Outcome {
   }
 
   claim if (old self).has_passed(scan) { succeeds and result is :repeated | :stale }
+
+  // A scan that's in the list does nothing and is never refused, whatever the clocks said.
+  claim if is_listed {
+    succeeds and result is :repeated | :stale and self == old self
+  }
 
   if @has_passed(scan) {
     return if scan.stage == @stage and scan.at == @since { :repeated } else { :stale }

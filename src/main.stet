@@ -24,13 +24,18 @@ import ./trip_times
 
 // Whichever route saves a card's state, a scan or a retirement made that state.
 claim before cards.save(_, _, _, state) inside db.change {
-  any kanban.State.apply(made, _) returned _ { made == state }
+  any kanban.State.apply(made, _, _) returned _ { made == state }
     or any kanban.State.retire(made) returned _ { made == state }
 }
 
 // It follows the state that was read in the same request.
 claim before cards.save(_, _, card, state) inside db.change {
   last cards.find returned card and state.follows(card.state.value)
+}
+
+// Whichever route judges a scan has looked for it in that card's list, and goes by what it found.
+claim before kanban.State.apply(_, scan, is_listed) inside db.change {
+  last cards.find returned card and last scans.is_listed(_, _, card, scan) returned is_listed
 }
 
 // No route can go around `save`. Those in access only read cards, and those in missing only count

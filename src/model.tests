@@ -21,7 +21,7 @@ data Card {
 
 data Refill { card: Int, is_first_fill: Bool, emptied_at: Int, delivered_at: Int? = none }
 data Scan { card: Int, stage: Stage, at: Int }
-data Model { cards: List<Card> = [], refills: List<Refill> = [] }
+data Model { cards: List<Card> = [], refills: List<Refill> = [], listed: List<Scan> = [] }
 
 const now = 7 * 24 * 60
 const day_ago = now - 24 * 60
@@ -39,10 +39,17 @@ const outcomes: List<List<Text>> = [
 
 // Returns the outcome, or the refusal's code.
 fn Model.scan(edit self, scan: Scan) -> Text {
+  outcome = @judge(scan)
+  if outcome != "retired" and outcome != "out_of_order" { @listed.push(scan) }
+  outcome
+}
+
+fn Model.judge(edit self, scan: Scan) -> Text {
   was = copy @cards[scan.card]
   (from, to) = (Int(was.stage), Int(scan.stage))
   if (scan.at, to) == (was.since, from) { return "repeated" }
   if (scan.at, to) < (was.since, from) { return "stale" }
+  if @listed.has(scan) { return "repeated" }
   if was.is_retired { return "retired" }
   outcome = outcomes[from][to]
   if outcome != "ordered" and outcome != "moved" { return outcome }

@@ -26,7 +26,7 @@ fn scan_card(member: Member, edit tx: Tx, code: Code, new: NewScan) -> Scanned {
   claim refills.order.calls.size <= 1
 
   // It's judged by the scanner's time and not by ours, and an order that's reported has been made.
-  claim before kanban.State.apply(_, judged) {
+  claim before kanban.State.apply(_, judged, _) {
     judged == Scan { stage: new.stage, at: new.scanned_at }
   }
 
@@ -35,7 +35,7 @@ fn scan_card(member: Member, edit tx: Tx, code: Code, new: NewScan) -> Scanned {
   // No scan is dropped. It's applied to the card that it names, and the reply says what it did.
   claim if succeeds {
     last cards.find(_, _, code) returned found
-      and last cards.apply_scan(_, _, found, _) returned applied
+      and last cards.apply_scan(_, _, found, _, _) returned applied
       and applied == (result.outcome, result.card)
   }
 
@@ -44,7 +44,8 @@ fn scan_card(member: Member, edit tx: Tx, code: Code, new: NewScan) -> Scanned {
   inputs.check_time("scanned_at", new.scanned_at)
 
   scan = Scan { stage: new.stage, at: new.scanned_at }
-  (outcome, card) = cards.apply_scan(member, edit tx, before, scan)
+  was_listed = is_listed(member, edit tx, before, scan)
+  (outcome, card) = cards.apply_scan(member, edit tx, before, scan, was_listed)
   match outcome {
     :ordered => refills.order(member, edit tx, card)
     :moved => refills.record_step(member, edit tx, card)
@@ -57,6 +58,15 @@ fn scan_card(member: Member, edit tx: Tx, code: Code, new: NewScan) -> Scanned {
     values ({member.id}, {scan.stage}, {scan.at}, {outcome})
     """)
   Scanned { outcome, card }
+}
+
+// Whether the card's list has a scan with this stage and time, from any account.
+pub fn is_listed(member: Member, edit tx: Tx, card: Card, scan: Scan) -> Bool {
+  earlier = tx.one<Int>("""
+    select id from {access.scans(member).under_parent(card.id)}
+    where scanned_at = {scan.at} and stage = {scan.stage} limit 1
+    """)
+  earlier is not none
 }
 
 data LoggedScan is Json, Row {

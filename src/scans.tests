@@ -1,4 +1,5 @@
 import keys { KeyChecks }
+import random
 import tasks
 import server/scenarios
 import ./scene { add_account, add_factory, column, minute, test_keys, with_server }
@@ -93,6 +94,31 @@ test "a retired card takes a repeat that's sent again, and refuses a new scan" {
     _ = factory.retire("A")
     expect factory.scan("A", "emptied", 4).text_at("outcome") == "repeated"
     expect factory.scan("A", "emptied", 5).text_at("code") == "retired"
+  })
+}
+
+test "whatever the scanners' clocks say, no scan in a card's list ever moves it again" (seed: u64) {
+  set_time_limit(10m)
+  with_server(() => {
+    factory = add_factory()
+    _ = factory.add_loop().add_card("A")
+    var rng = random.new(seed), listed = List<(Stage, Int)>()
+    for step in 0..6 {
+      // Each step is scanned twice, by clocks that may be several steps apart.
+      for at in [1 + step + rng.below(2), 1 + step + rng.below(10)] {
+        stage = Stage.all[step % 4]
+        if factory.scan("A", stage.name, at).status() == 200 { listed.push_unique((stage, at)) }
+      }
+
+      if rng.below(6) == 0 { _ = factory.retire("A") }
+      (card, orders) = (factory.get("cards/A").body, factory.get("refills").body)
+      for (stage, at) in listed {
+        reply = factory.scan_as(factory.engineer, "A", stage.name, at)
+        expect reply.text_at("outcome") is "repeated" | "stale"
+      }
+
+      expect factory.get("cards/A").body == card and factory.get("refills").body == orders
+    }
   })
 }
 
