@@ -11,7 +11,7 @@
 
 ## Rules that must always hold
 1. Every active card is in exactly one stage.
-2. A repeated scan never orders a second refill, however late it arrives.
+2. A repeated scan never orders a second refill, however late it arrives. A scan that's in a card's list never moves that card or orders a refill when it's sent again, whatever came in between.
 3. A card is retired only when its bin is empty, and then it never moves again.
 4. A reduction is never recommended if the replay shows it would have left the line waiting.
 5. Every active card whose bin is away from the line has one refill on order.
@@ -20,7 +20,7 @@
 ## Other rules
 - A time more than a minute ahead of the server's clock is refused, as is one before year 0 in UTC. A scanner whose clock is behind has its scans taken as stale, if that dates them before the card's last move.
 - Scans with the same time count in the order of a trip, but a bin can't be emptied at the very time that it was delivered.
-- A card's list of scans has the repeated and stale ones, but not those that were refused.
+- A card's list of scans has the repeated and stale ones, but not those that were refused. A supplier's `emptied` scan is 403 even if it's in that list.
 - The id of a card, a refill or a scan is unique in its factory, and grows with time. It has up to 16 digits, and says nothing of how many others there are.
 - A card's code is 1 to 64 ASCII letters, digits, hyphens or underscores, and case matters. A factory never reuses one, and retired cards stay in its list.
 - A new scan of a retired card is 409 `retired`. Retiring it again changes nothing. Its refill's `canceled_at` is never before its `emptied_at`.

@@ -54,7 +54,7 @@ The rest are under `/factories/:factory`, where a GET shows the factory. A suppl
 | `POST /cards/:code/found` | |
 
 ## How it decides
-**Scans.** A card goes from `emptied` to `collected`, `filled` and `delivered`, and around again. A scanner that retries has to send the same `scanned_at`. A scan that's older than the card's last move has the `outcome` `stale`, and changes nothing. For a newer one:
+**Scans.** A card goes from `emptied` to `collected`, `filled` and `delivered`, and around again. A scanner that retries has to send the same `scanned_at`. A scan that's older than the card's last move has the `outcome` `stale`, and changes nothing. Any other with the same `stage` and `scanned_at` as one in the card's list is `repeated`, whoever sends it, and is never 409. For the rest:
 
 | The card is | Scanned `emptied` | `collected` | `filled` | `delivered` |
 |-|-|-|-|-|

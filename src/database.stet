@@ -238,5 +238,9 @@ pub Migrations is db.Schema {
       "note_overtaking_at_cancel",
       "alter table refill add was_overtaken boolean not null default false",
     ),
+    db.step(
+      "index_scan_by_time",
+      "create index concurrently if not exists scan_by_time on scan (factory_id, card_id, scanned_at)",
+    ),
   ]
 }

@@ -20,7 +20,7 @@ pub data Scan { stage: Stage, at: Moment }
 pub type Outcome =
   | ordered   // The card moved to `emptied`, which orders a refill.
   | moved     // The card moved on in its trip.
-  | repeated  // The card has already had this step on this trip.
+  | repeated  // The card has already had this scan, or this step on this trip.
   | stale     // The scan was made before the card's last move.
 
 pub Outcome is Json
@@ -108,6 +108,7 @@ pub fn State.apply(edit self, scan: Scan, is_listed: Bool) -> Outcome {
     return if scan.stage == @stage and scan.at == @since { :repeated } else { :stale }
   }
 
+  if is_listed { return :repeated }
   if @is_retired { fail Refusal.retired }
   outcome = meaning(@stage, scan.stage) else fail Refusal.out_of_order
   if outcome is :ordered | :moved { self = State.new(scan.stage, scan.at) }

@@ -122,17 +122,21 @@ test "whatever the scanners' clocks say, no scan in a card's list ever moves it 
   })
 }
 
+fn odd_time() -> Text {
+  each(
+    "2027-02-01T00:00:00.000000400Z",
+    "2027-02-01T00:00:00.999999999+05:45",
+    "1969-12-31T23:59:59.9999995Z",
+    "0000-01-01T00:00:01Z",
+  )
+}
+
 test "a repeat is known after its time has been stored, however odd or precise that is" {
   with_server(() => {
     factory = add_factory()
     card = `{"code":"A","stage":"delivered","since":"0000-01-01T00:00:00Z"}`
     expect factory.engineer.post("{factory.add_loop().path}/cards", card).status() == 201
-    at = each(
-      "2027-02-01T00:00:00.000000400Z",
-      "2027-02-01T00:00:00.999999999+05:45",
-      "1969-12-31T23:59:59.9999995Z",
-      "0000-01-01T00:00:01Z",
-    )
+    at = odd_time()
     scans = [
       ("emptied", "ordered"),
       ("emptied", "repeated"),
@@ -147,6 +151,21 @@ test "a repeat is known after its time has been stored, however odd or precise t
     }
 
     expect factory.refilled("") == ["A"]
+  })
+}
+
+test "a scan is found in its card's list, however odd or precise its time is" {
+  with_server(() => {
+    factory = add_factory()
+    card = `{"code":"A","stage":"emptied","since":"0000-01-01T00:00:00Z"}`
+    _ = factory.engineer.post("{factory.add_loop().path}/cards", card)
+    body = json.object().put("stage", "emptied").put("scanned_at", odd_time()).finish()
+
+    // Once the card is retired, a scan that wasn't found would be refused.
+    for _ in 0..2 {
+      reply = factory.operator.post("{factory.path}/cards/A/scans", body)
+      expect reply.text_at("outcome") == "repeated" and factory.retire("A").status() == 200
+    }
   })
 }
 
