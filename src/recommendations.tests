@@ -132,6 +132,92 @@ test "a missing bin counts neither as one in use nor as a long trip" {
   })
 }
 
+const hour = 60
+
+fn quick_trip(bolts: TestLoop, code: Str, start: Int) {
+  for step, stage in ["emptied", "filled", "delivered"] {
+    expect bolts.factory.scan(code, stage, start + 15 * step).text_at("card.stage") == stage
+  }
+}
+
+// The cards joined 200 hours ago, and then went twice around, an hour apart.
+fn warmed_up_loop(bins: Int) -> TestLoop {
+  wait(200h - 7 * 24h)
+  bolts = add_factory().add_loop()
+  codes = ["A", "B", "C", "D", "E", "F", "G", "H", "I", "J"]
+  for code in codes[..bins] { _ = bolts.add_card(code) }
+  for i in 0..2 * bins { quick_trip(bolts, codes[i % bins], (1 + i) * hour) }
+  bolts
+}
+
+// Six bins are away for six days. Then three come back, which leaves A, B and C missing.
+fn stopped_loop(bins: Int) -> TestLoop {
+  bolts = warmed_up_loop(bins)
+  for i, code in ["A", "B", "C", "D", "E", "F"] {
+    _ = bolts.factory.scan(code, "emptied", (21 + i) * hour)
+  }
+
+  for code in ["D", "E", "F"] { _ = bolts.factory.scan(code, "filled", 170 * hour) }
+  for code in ["D", "E", "F"] { _ = bolts.factory.scan(code, "delivered", 171 * hour) }
+  expect column(bolts.factory.get("missing"), "code") == ["A", "B", "C"]
+  bolts
+}
+
+fn add_new_cards(bolts: TestLoop, count: Int) {
+  for i in 0..count {
+    expect bolts.add_card("new{i}", since: 172 * hour).status() == 201
+  }
+}
+
+fn expect_advice(bolts: TestLoop, advised: Str, kept_for_strays: Int) {
+  expect summary(bolts) == advised
+  expect recommendation(bolts).int_at("kept_for_strays") == kept_for_strays
+  expect bolts.factory.get("recommendations").json_at("items.0") == recommendation(bolts).body
+}
+
+test "replacing stray bins after a stoppage doesn't lead to a reduction" {
+  with_server(() => {
+    bolts = stopped_loop(6)
+    add_new_cards(bolts, 3)
+    expect_advice(bolts, "keep 6 to 6", kept_for_strays: 1)
+    for code in ["A", "B", "C"] { expect bolts.factory.retire(code).status() == 200 }
+    expect_advice(bolts, "keep 6 to 6", kept_for_strays: 1)
+  })
+}
+
+test "a reduction keeps enough bins for the strays that were away in a stoppage" {
+  with_server(() => {
+    bolts = stopped_loop(10)
+    add_new_cards(bolts, 3)
+    expect_advice(bolts, "reduce 10 to 8", kept_for_strays: 3)
+
+    // The replays surround the new number, and still give a stray the median time.
+    expect recommendation(bolts).json_at("replays.0") == `{"bins":6,"waits":0,"waiting_seconds":0}`
+  })
+}
+
+test "stray bins change no advice but a reduction" {
+  with_server(() => {
+    bolts = stopped_loop(6)
+    expect_advice(bolts, "increase 3 to 5", kept_for_strays: 0)
+    add_new_cards(bolts, 1)
+    expect_advice(bolts, "keep 4 to 4", kept_for_strays: 0)
+  })
+}
+
+test "a stray bin that was soon overtaken doesn't hold back a reduction" {
+  with_server(() => {
+    bolts = warmed_up_loop(6)
+    _ = bolts.factory.scan("A", "emptied", 21 * hour)
+    for (code, start) in [("B", 22), ("C", 23), ("D", 24), ("E", 30), ("F", 30)] {
+      quick_trip(bolts, code, start * hour)
+    }
+
+    expect_advice(bolts, "reduce 5 to 4", kept_for_strays: 0)
+    expect recommendation(bolts).int_at("missing_bins") == 1
+  })
+}
+
 test "the engineer gets a recommendation for each loop" {
   with_server(() => {
     factory = steady_loop(6).factory

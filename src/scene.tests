@@ -73,8 +73,8 @@ pub fn TestLoop.set(self, setting: Str, value: Int) -> Reply {
 // Tests date their scans in minutes from a week before the scene begins.
 pub fn minute(n: Int) -> Moment { Moment.from_seconds(1_803_286_800) + n * 1m }
 
-pub fn TestLoop.add_card(self, code: Str, stage: Str = "delivered") -> Reply {
-  body = json.object().put("code", code).put("stage", stage).put("since", minute(0)).finish()
+pub fn TestLoop.add_card(self, code: Str, stage: Str = "delivered", since: Int = 0) -> Reply {
+  body = json.object().put("code", code).put("stage", stage).put("since", minute(since)).finish()
   @factory.engineer.post("{@path}/cards", body)
 }
 
