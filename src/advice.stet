@@ -13,6 +13,7 @@ pub data Consumed is Row {
   // Its card is missing, or had been overtaken when it was retired. So it was lost or set aside,
   // and the time that it's been gone says nothing of how long a refill takes.
   is_stray: Bool,
+  first_overtaken_at: Moment? = none,  // Until then, a stray was only waiting its turn.
 } where emptied_at <= (delivered_at else emptied_at) and emptied_at < year_10000
 
 // RFC 3339 has no times from then on. The proofs need a moment after each emptying.
@@ -27,8 +28,10 @@ pub spec fn Consumed.was_away(self, at: Moment) -> Bool {
   @emptied_at <= at
     and if @delivered_at is some(back_at) {
       at < back_at
+    } else if @is_stray {
+      @first_overtaken_at is some(passed_at) and at < passed_at
     } else {
-      not @is_stray and not (@canceled_at is some(ended_at) and ended_at <= at)
+      not (@canceled_at is some(ended_at) and ended_at <= at)
     }
 }
 

@@ -27,13 +27,17 @@ pub type Code = Text
 
 fn is_code_byte(c: u8) -> Bool { c.is_letter() or c.is_digit() or c is '-' | '_' }
 
-pub data Card is Json, Row {
+pub data Card is Row {
   id: Id<Cards>,
   code: Text,
   loop_id: Int,
   state: format.Flat<State>,
   overtaken: Int,  // How often others have passed it since it last moved or was found.
+  first_overtaken_at: Moment? = none,  // The time of the first of those, if it was recorded.
 }
+
+pub Card is Json { skip first_overtaken_at }
+pub Card is row_ids.Searchable
 
 table FirstStage | stage: Stage {
   emptied        | :emptied
@@ -121,7 +125,7 @@ fn save(member: Member, edit tx: Tx, card: Card, state: State) -> Card {
   claim if state != card.state.value { Tx.save called }
 
   if state == card.state.value { return card }
-  changed = Card { ..copy card, state: format.Flat(state), overtaken: 0 }
+  changed = Card { ..copy card, state: format.Flat(state), overtaken: 0, first_overtaken_at: none }
   tx.save(access.editable_cards(member), card, changed)
   changed
 }

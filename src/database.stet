@@ -242,5 +242,14 @@ pub Migrations is db.Schema {
       "index_scan_by_time",
       "create index concurrently if not exists scan_by_time on scan (factory_id, card_id, scanned_at)",
     ),
+
+    // A refill gets its card's when that's retired. Overtakings from before this step have no time.
+    db.step(
+      "note_first_overtaking",
+      """
+        alter table card add first_overtaken_at timestamptz;
+        alter table refill add first_overtaken_at timestamptz
+        """,
+    ),
   ]
 }

@@ -8,7 +8,7 @@ import server/verbs { Verbs }
 import ./access { Cards, Member }
 import ./cards { Card, Code }
 import ./inputs { Paging }
-import ./kanban { Stage }
+import ./kanban { Scan, Stage }
 import ./loops
 
 pub fn add_routes(edit router: http.Router<Text>) {
@@ -27,13 +27,14 @@ expect stages_left(:delivered, :emptied) == [:delivered]
 
 // Counts a move against each card that was ahead of the one that moved, and is now behind it.
 // `mover` is that card as it was before the move.
-pub fn record_move(member: Member, edit tx: Tx, mover: Card, to: Stage) {
+pub fn record_move(member: Member, edit tx: Tx, mover: Card, scan: Scan) {
   from = mover.state.value
   batch = loops.find(member, edit tx, mover.loop_id).settings.value.batch_seconds * 1s
   tx.execute("""
-    update {access.editable_cards(member)} set overtaken = overtaken + 1
+    update {access.editable_cards(member)} set overtaken = overtaken + 1,
+      first_overtaken_at = case when overtaken = 0 then {scan.at} else first_overtaken_at end
     where loop_id = {mover.loop_id} and not is_retired
-      and stage = any({stages_left(from.stage, to)}) and since < {from.since - batch}
+      and stage = any({stages_left(from.stage, scan.stage)}) and since < {from.since - batch}
     """)
 }
 
@@ -55,7 +56,7 @@ fn list_missing(member: Member, edit tx: Tx, filter: Filter, paging: Paging) -> 
 // Someone has seen the bin in the stage that its card says, so its count starts again.
 fn mark_found(member: Member, edit tx: Tx, code: Code) -> Card {
   card = cards.find(member, edit tx, code)
-  found = Card { ..copy card, overtaken: 0 }
+  found = Card { ..copy card, overtaken: 0, first_overtaken_at: none }
   tx.save(access.editable_cards(member), card, found)
   found
 }

@@ -4,7 +4,7 @@ import json
 import keys { KeyChecks }
 import random
 import server/scenarios
-import ./scene { TestLoop, add_factory, column, test_keys, with_server }
+import ./scene { TestFactory, TestLoop, add_factory, column, test_keys, with_server }
 
 with scenarios, Keys, KeyChecks = test_keys()
 
@@ -16,7 +16,8 @@ data Card {
   stage: Stage,
   since: Int = 0,
   is_retired: Bool = false,
-  overtaken: Int = 0,  // It stays as it was when the card was retired.
+  overtaken: Int = 0,           // It stays as it was when the card was retired.
+  first_overtaken_at: Int = 0,  // It means nothing while `overtaken` is 0.
 }
 
 data Refill { card: Int, is_first_fill: Bool, emptied_at: Int, delivered_at: Int? = none }
@@ -58,6 +59,7 @@ fn Model.judge(edit self, scan: Scan) -> Text {
     if other.is_retired { continue }
     is_ahead = other.loop_id == was.loop_id and other.since + 5 < was.since
     if is_ahead and (other.stage == was.stage or from < Int(other.stage) < to) {
+      if other.overtaken == 0 { other.first_overtaken_at = scan.at }
       other.overtaken += 1
     }
   }
@@ -87,6 +89,10 @@ fn Model.expect_stock(self, home: TestLoop) {
   }
 }
 
+fn away_each_minute(trips: [(Int, Int)]) -> List<Int> {
+  List.filled_by(now - day_ago, i => trips.count(trip => trip.0 <= day_ago + i < trip.1))
+}
+
 fn Model.expect_replay(self, home: TestLoop) {
   consumed = @refills.filter(refill => {
     @cards[refill.card].loop_id == home.id
@@ -104,10 +110,16 @@ fn Model.expect_replay(self, home: TestLoop) {
     (refill.emptied_at, refill.delivered_at else max(refill.emptied_at + median, earliest))
   })
 
-  away = List.filled_by(now - day_ago, i => trips.count(trip => trip.0 <= day_ago + i < trip.1))
+  recounted = List.filled_by(trips.size, i => {
+    card = @cards[consumed[i].card]
+    is_stray = consumed[i].delivered_at is none and card.overtaken > 0 and not card.is_in_use()
+    (trips[i].0, if is_stray { max(trips[i].1, card.first_overtaken_at) } else { trips[i].1 })
+  })
+
+  away = away_each_minute(trips)
   reply = home.factory.engineer.get("{home.path}/recommendation?days=1&bins=1")
-  expect reply.int_at("bins_in_use")
-    == @cards.count(card => card.loop_id == home.id and card.is_in_use())
+  in_use = @cards.count(card => card.loop_id == home.id and card.is_in_use())
+  expect reply.int_at("bins_in_use") == in_use
   expect reply.int_at("bins_consumed") == trips.count(trip => trip.1 > day_ago)
   expect reply.int_at("finished_trips") == times.size
   for i in 0..reply.int_at("replays.size") {
@@ -117,6 +129,36 @@ fn Model.expect_replay(self, home: TestLoop) {
     seconds = json.decode<F64>(reply.json_at("replays.{i}.waiting_seconds"))
     expect (seconds / 60.0).round() == F64(away.count(n => n >= bins))
   }
+
+  // A change is to the most that were away, one for the line and one spare.
+  (most, most_with_strays) = (away.max() else 0, away_each_minute(recounted).max() else 0)
+  (recommended, kept_for_strays) = if trips.any(trip => trip.1 > day_ago) and most >= in_use {
+    (most + 2, 0)
+  } else if times.size >= max(10, in_use) and most + 2 < in_use {
+    (min(most_with_strays + 2, in_use), min(most_with_strays + 2, in_use) - (most + 2))
+  } else {
+    (in_use, 0)
+  }
+
+  expect reply.int_at("recommended_bins") == recommended
+  expect reply.int_at("kept_for_strays") == kept_for_strays
+}
+
+// Each of these acts on both the server and the model.
+fn Model.send_scan(edit self, factory: TestFactory, scan: Scan) {
+  reply = factory.scan("bin{scan.card}", scan.stage.name, scan.at)
+  expect reply.text_at(if reply.status() == 409 { "code" } else { "outcome" }) == @scan(scan)
+}
+
+fn Model.send_retire(edit self, factory: TestFactory, card: Int) {
+  is_empty = @cards[card].stage is :emptied | :collected
+  expect factory.retire("bin{card}").status() == if is_empty { 200 } else { 409 }
+  @cards[card].is_retired = is_empty
+}
+
+fn Model.send_found(edit self, factory: TestFactory, card: Int) {
+  expect factory.operator.post("{factory.path}/cards/bin{card}/found", "").status() == 200
+  if not @cards[card].is_retired { @cards[card].overtaken = 0 }
 }
 
 test "the server agrees with a plain model of two loops" (seed: u64) {
@@ -142,14 +184,11 @@ test "the server agrees with a plain model of two loops" (seed: u64) {
       stage = model.cards[card].stage
       scan = match rng.below(25) {
         0 => {
-          is_empty = stage is :emptied | :collected
-          expect factory.retire("bin{card}").status() == if is_empty { 200 } else { 409 }
-          model.cards[card].is_retired = is_empty
+          model.send_retire(factory, card)
           continue
         }
         1 => {
-          expect factory.operator.post("{factory.path}/cards/bin{card}/found", "").status() == 200
-          if not model.cards[card].is_retired { model.cards[card].overtaken = 0 }
+          model.send_found(factory, card)
           continue
         }
         2..=4 => copy (rng.choice(sent) else continue)
@@ -157,9 +196,7 @@ test "the server agrees with a plain model of two loops" (seed: u64) {
         else => Scan { card, stage: Stage.all[(Int(stage) + 1) % 4], at }
       }
 
-      reply = factory.scan("bin{scan.card}", scan.stage.name, scan.at)
-      expect reply.text_at(if reply.status() == 409 { "code" } else { "outcome" })
-        == model.scan(scan)
+      model.send_scan(factory, scan)
       sent.push(scan)
     }
 
@@ -170,5 +207,42 @@ test "the server agrees with a plain model of two loops" (seed: u64) {
       model.expect_stock(home)
       model.expect_replay(home)
     }
+  })
+}
+
+test "the server agrees with a plain model of a stoppage that leaves bins behind" (seed: u64) {
+  set_time_limit(10m)
+  with_server(() => {
+    home = add_factory().add_loop()
+    _ = home.set("missing_after", missing_after)
+    var model = Model {}, rng = random.new(seed)
+    for card in 0..8 + rng.below(5) {
+      _ = home.add_card("bin{card}")
+      model.cards.push(Card { code: "bin{card}", loop_id: home.id, stage: :delivered })
+    }
+
+    // Some bins are held up, perhaps since before the period.
+    held = 1 + rng.below(4)
+    var at = day_ago - 200 + rng.below(400)
+    for card in 0..held {
+      at += rng.below(20)
+      model.send_scan(home.factory, Scan { card, stage: :emptied, at })
+    }
+
+    // The others then go around in turn. Now and then a held one is seen to.
+    for step in 0..48 {
+      at += if step == 1 { rng.below(200) } else { rng.below(20) }
+      mover = held + step / 4 % (model.cards.size - held)
+      model.send_scan(home.factory, Scan { card: mover, stage: Stage.all[step % 4], at })
+      card = rng.below(held)
+      match rng.below(40) {
+        0 => model.send_retire(home.factory, card)
+        1 => model.send_found(home.factory, card)
+        2 => model.send_scan(home.factory, Scan { card, stage: Stage.all[1 + rng.below(2)], at })
+        else => {}
+      }
+    }
+
+    model.expect_replay(home)
   })
 }

@@ -146,7 +146,10 @@ fn load_history(member: Member, edit tx: Tx, parts_loop: Loop, start: Moment) ->
   lost = missing.missing_cards(member).where("loop_id = {parts_loop.id}")
   tx.all<Consumed>("""
     select emptied_at, delivered_at, canceled_at,
-      was_overtaken or (status = 'open' and card_code in (select code from {lost})) as is_stray
+      was_overtaken or (status = 'open' and card_code in (select code from {lost})) as is_stray,
+      case when status = 'open'
+        then (select first_overtaken_at from {lost} where code = refill.card_code)
+        else first_overtaken_at end as first_overtaken_at
     from {refills.since(member, parts_loop, start)} where not is_first_fill
     """)
 }

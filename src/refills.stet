@@ -73,7 +73,8 @@ pub fn record_step(member: Member, edit tx: Tx, card: Card) {
 pub fn cancel(member: Member, edit tx: Tx, card: Card) {
   tx.must_change("""
     update {open_refill(member, card)}
-    set canceled_at = greatest(now(), emptied_at), was_overtaken = {card.overtaken > 0}
+    set canceled_at = greatest(now(), emptied_at, {card.first_overtaken_at}),
+      was_overtaken = {card.overtaken > 0}, first_overtaken_at = {card.first_overtaken_at}
     """)
 }
 

@@ -52,7 +52,7 @@ fn scan_card(member: Member, edit tx: Tx, code: Code, new: NewScan) -> Scanned {
     :repeated | :stale => {}
   }
 
-  if outcome is :ordered | :moved { missing.record_move(member, edit tx, before, scan.stage) }
+  if outcome is :ordered | :moved { missing.record_move(member, edit tx, before, scan) }
   tx.execute("""
     insert into {access.scans(member).under_parent(card.id)} (account_id, stage, scanned_at, outcome)
     values ({member.id}, {scan.stage}, {scan.at}, {outcome})
