@@ -11,7 +11,7 @@ pub data Consumed is Row {
   canceled_at: Moment?,
 
   // Its card is missing, or had been overtaken when it was retired. So it was lost or set aside,
-  // and the time that it's been gone says nothing of how long a refill takes.
+  // and the time that it's been gone isn't how long a refill takes.
   is_stray: Bool,
   first_overtaken_at: Moment? = none,  // Until then, a stray was only waiting its turn.
 } where emptied_at <= (delivered_at else emptied_at) and emptied_at < year_10000
@@ -19,17 +19,21 @@ pub data Consumed is Row {
 // RFC 3339 has no times from then on. The proofs need a moment after each emptying.
 const year_10000 = Moment.from_seconds(253_402_300_800)
 
+// How long a stray bin is away. The replays give it the usual time, so that a loss isn't taken for
+// slow supply. That can hide a stoppage, so a reduction is checked against the second count too.
+pub type Strays = usual_time | until_overtaken
+
 pub spec fn Consumed.is_expected(self) -> Bool {
   @delivered_at is none and @canceled_at is none and not @is_stray
 }
 
 // What the scans themselves say about a moment in the past, with nothing estimated.
-pub spec fn Consumed.was_away(self, at: Moment) -> Bool {
+pub spec fn Consumed.was_away(self, at: Moment, strays: Strays) -> Bool {
   @emptied_at <= at
     and if @delivered_at is some(back_at) {
       at < back_at
     } else if @is_stray {
-      @first_overtaken_at is some(passed_at) and at < passed_at
+      strays == :until_overtaken and @first_overtaken_at is some(passed_at) and at < passed_at
     } else {
       not (@canceled_at is some(ended_at) and ended_at <= at)
     }
@@ -37,21 +41,30 @@ pub spec fn Consumed.was_away(self, at: Moment) -> Bool {
 
 // Returns the trips to replay, from `start` on. A refill that hasn't been delivered is given the
 // usual trip time, or as long as it was waited for if that's longer.
-pub fn trips_to_replay(history: [Consumed], start: Moment, now: Moment) -> List<Trip> {
+pub fn trips_to_replay(
+  history: [Consumed],
+  start: Moment,
+  now: Moment,
+  strays: Strays = :usual_time,
+) -> List<Trip> {
   // Each bin that was consumed in the period, or was away as it began, makes one trip.
   claim result.size == history.count(bin => {
-    bin.emptied_at > start or bin.back_at(usual_time(history), horizon(history, now)) > start
+    bin.emptied_at > start
+      or bin.back_at(usual_time(history), horizon(history, now), strays) > start
   })
 
   claim every at: Moment {
     away(result, at) == history.count(bin => {
-      start <= at and bin.emptied_at <= at < bin.back_at(usual_time(history), horizon(history, now))
+      start <= at
+        and bin.emptied_at <= at < bin.back_at(usual_time(history), horizon(history, now), strays)
     })
   }
 
   // The replay never has a bin at the line while it was really away.
   claim every at: Moment {
-    if start <= at < now { away(result, at) >= history.count(bin => bin.was_away(at)) }
+    if start <= at < now {
+      away(result, at) >= history.count(bin => bin.was_away(at, strays))
+    }
   }
 
   // The bins that are still expected are all away together, whatever the scanners' clocks said.
@@ -64,25 +77,38 @@ pub fn trips_to_replay(history: [Consumed], start: Moment, now: Moment) -> List<
   usual = usual_time(history)
   until = horizon(history, now)
   history.filter_map(bin => {
-    back_at = bin.back_at(usual, until)
+    back_at = bin.back_at(usual, until, strays)
     if back_at <= start { return none }
     Trip { emptied_at: max(bin.emptied_at, start), back_at }
   })
 }
 
-fn Consumed.back_at(self, usual: Duration, until: Moment) -> Moment {
+fn Consumed.back_at(self, usual: Duration, until: Moment, strays: Strays) -> Moment {
   // A delivered trip keeps its real time, and one that's still expected isn't over yet.
   claim if @delivered_at is some(at) { result == at }
   claim if @is_expected() { result == max(@emptied_at + usual, until) }
 
-  // A stray bin takes the usual time, and any other isn't back before its refill was canceled.
-  claim if @delivered_at is none and @is_stray { result == @emptied_at + usual }
+  // A stray bin takes the usual time, but in the second count it isn't back before it's overtaken.
+  claim if @delivered_at is none and @is_stray {
+    if strays == :until_overtaken and @first_overtaken_at is some(at) {
+      result == max(@emptied_at + usual, at)
+    } else {
+      result == @emptied_at + usual
+    }
+  }
+
+  // Any other isn't back before its refill was canceled.
   claim if @delivered_at is none and not @is_stray and @canceled_at is some(at) {
     result == max(@emptied_at + usual, at)
   }
 
+  if @delivered_at is some(at) { return at }
   expected_at = @emptied_at + usual
-  @delivered_at else if @is_stray { expected_at } else { max(expected_at, @canceled_at else until) }
+  if not @is_stray { return max(expected_at, @canceled_at else until) }
+  match strays {
+    :usual_time => expected_at
+    :until_overtaken => max(expected_at, @first_overtaken_at else expected_at)
+  }
 }
 
 spec fn finished_within(history: [Consumed], limit: Duration) -> Int {
@@ -153,4 +179,38 @@ pub fn advise(past: Replay, finished_trips: Size, bins: Size, spare: Size) -> Ad
   if finished_trips < max(min_trips, bins) { return Advice { action: :too_few_trips, bins } }
   if bins > fewest + spare { return Advice { action: :reduce, bins: fewest + spare } }
   Advice { action: :keep, bins }
+}
+
+// Returns what becomes of a reduction when strays are counted until they were first overtaken.
+pub fn check_reduction(
+  history: [Consumed],
+  start: Moment,
+  now: Moment,
+  bins: Size,
+  spare: Size,
+) -> Advice {
+  spec recounted = trips_to_replay(history, start, now, :until_overtaken)
+
+  // It reduces exactly when that count has a bin too many as well, and otherwise keeps them all.
+  claim (result.action == :reduce) == never_waits(recounted, bins - spare - 1)
+  claim if result.action != :reduce { result == Advice { action: :keep, bins } }
+
+  // It reduces to the fewest that never wait in that count, and the spares.
+  claim if result.action == :reduce {
+    result.bins < bins
+      and never_waits(recounted, result.bins - spare)
+      and not never_waits(recounted, result.bins - spare - 1)
+  }
+
+  // Those never wait in the first count either.
+  claim if result.action == :reduce {
+    never_waits(trips_to_replay(history, start, now), result.bins - spare)
+  }
+
+  needed = Replay(trips_to_replay(history, start, now, :until_overtaken)).fewest_bins() + spare
+  if needed < bins {
+    Advice { action: :reduce, bins: needed }
+  } else {
+    Advice { action: :keep, bins }
+  }
 }

@@ -24,6 +24,17 @@ test "an unfinished trip takes the usual time, unless it was waited for longer" 
     == [trip(1, 11), trip(2, 92), trip(3, 23), replayed]
 }
 
+test "the second count has a stray away until it was overtaken, or for the usual time" {
+  (overtaken, back) = each((some(70), 70), (some(15), 30), (none, 30))
+  stray = Consumed {
+    ..consumed(10, none, is_stray: true),
+    first_overtaken_at: overtaken.map(n => minute(n)),
+  }
+
+  expect trips_to_replay([consumed(3, 23), stray], minute(0), minute(100), :until_overtaken)
+    == [trip(3, 23), trip(10, back)]
+}
+
 test "a bin that was away when the period began is away from its start" {
   history = [consumed(40, 60), consumed(10, none, is_stray: true), consumed(10, none)]
   expect trips_to_replay(history, minute(50), minute(100)) == [trip(50, 60), trip(50, 100)]

@@ -5,7 +5,7 @@ import server/db
 import server/scenarios
 import server/test_db
 import ./main as service
-import ./scene { add_factory, minute, staff_factory, test_keys, with_server }
+import ./scene { TestLoop, add_factory, minute, staff_factory, test_keys, with_server }
 
 with scenarios, Keys, KeyChecks = test_keys()
 
@@ -141,5 +141,29 @@ test "rows from before ids were times keep their ids, and are listed before new 
 
     next = factory.get("refills?limit=2").text_at("next")
     expect factory.refilled("after={next}") == ["old"]
+  })
+}
+
+test "a stray that was first overtaken before such times were kept takes the median time" {
+  old_rows: Sql = """
+    insert into factory (name) values ('North');
+    insert into parts_loop (factory_id, part, station, parts_per_bin) values (1, 'M8', 'Press', 50);
+    with added as (
+      insert into card (factory_id, loop_id, code, stage, since, overtaken)
+      values (1, 1, 'old', 'emptied', '2027-02-01Z', 1))
+    insert into refill (factory_id, loop_id, card_code, is_first_fill, emptied_at)
+    values (1, 1, 'old', false, '2027-02-01Z')
+    """
+  test_db.run(service.main, Migrations.steps[..24], inserts: [old_rows], () => {
+    factory = staff_factory(1, "North")
+    bolts = TestLoop { factory, id: 1, path: "{factory.path}/loops/1" }
+    for i in 0..5 { _ = bolts.add_card("bin{i}") }
+
+    // These overtake it too, but none of them was the first to.
+    for i in 0..10 { factory.trip("bin{i % 5}", 60 * (i + 1), 30) }
+    expect factory.get("missing").text_at("items.0.code") == "old"
+    if each(false, true) { _ = factory.retire("old") }
+    reply = factory.get("loops/1/recommendation")
+    expect reply.int_at("recommended_bins") == 3 and reply.int_at("kept_for_strays") == 0
   })
 }

@@ -24,6 +24,7 @@ type Recommendation is Json {
   bins_in_use: Size,
   missing_bins: Size,
   recommended_bins: Int,
+  kept_for_strays: Int,  // How many of those are only there because of the second count.
   bins_consumed: Size,
   finished_trips: Size,
   replays: List<Run>,
@@ -100,23 +101,35 @@ fn Recommendation.new(
   now: Moment,
   what_if: Bins?,
 ) -> Recommendation {
-  // The advice and each run that's shown come from one replay of the whole history.
+  // Each run that's shown comes from one replay of the whole history.
   spec replayed = Replay(advice.trips_to_replay(history, start, now))
-  spec spare = parts_loop.settings.value.spare_bins
-  claim advice.advise(replayed, result.finished_trips, result.bins_in_use, spare)
-    == Advice { action: result.action, bins: result.recommended_bins }
   claim every run in result.replays { run == replayed.run(run.bins) }
   claim if what_if is some(bins) { result.replays.any(run => run.bins == bins) }
   claim result.bins_consumed == replayed.trips.size
   claim result.finished_trips == history.count(bin => bin.delivered_at is not none)
   claim result.bins_in_use == held.bins - held.missing and result.missing_bins == held.missing
 
+  // So does the advice, except that a reduction is checked again, which can only keep more bins.
+  spec spare = parts_loop.settings.value.spare_bins
+  spec first = advice.advise(replayed, result.finished_trips, result.bins_in_use, spare)
+  spec given = Advice { action: result.action, bins: result.recommended_bins }
+  claim if first.action == :reduce {
+    given == advice.check_reduction(history, start, now, result.bins_in_use, spare)
+  } else {
+    given == first
+  }
+
+  claim result.kept_for_strays == given.bins - first.bins and result.kept_for_strays >= 0
+
   // Even without its spares, a reduced loop has more bins than were really away at any one time,
-  // and more than it's expecting now.
+  // counting each stray until it was first overtaken, and more than it's expecting now.
   spec kept = result.recommended_bins - spare
+  claim if result.action == :reduce { replay.never_waits(replayed.trips, kept) }
   claim if result.action == :reduce {
     every at: Moment {
-      if start <= at < now { history.count(bin => bin.was_away(at)) < kept }
+      if start <= at < now {
+        history.count(bin => bin.was_away(at, :until_overtaken)) < kept
+      }
     }
   }
 
@@ -128,7 +141,13 @@ fn Recommendation.new(
   bins_in_use = held.bins - held.missing
   finished_trips = history.count(bin => bin.delivered_at is not none)
   past = Replay(advice.trips_to_replay(history, start, now))
-  advised = advice.advise(past, finished_trips, bins_in_use, parts_loop.settings.value.spare_bins)
+  spare_bins = parts_loop.settings.value.spare_bins
+  unchecked = advice.advise(past, finished_trips, bins_in_use, spare_bins)
+  advised = if unchecked.action == :reduce {
+    advice.check_reduction(history, start, now, bins_in_use, spare_bins)
+  } else {
+    unchecked
+  }
 
   Recommendation {
     loop_id: parts_loop.id.value,
@@ -136,6 +155,7 @@ fn Recommendation.new(
     bins_in_use,
     missing_bins: held.missing,
     recommended_bins: advised.bins,
+    kept_for_strays: advised.bins - unchecked.bins,
     bins_consumed: past.trips.size,
     finished_trips,
     replays: numbers_to_show(bins_in_use, advised.bins, what_if).map(bins => past.run(bins)),
@@ -145,12 +165,11 @@ fn Recommendation.new(
 fn load_history(member: Member, edit tx: Tx, parts_loop: Loop, start: Moment) -> List<Consumed> {
   lost = missing.missing_cards(member).where("loop_id = {parts_loop.id}")
   tx.all<Consumed>("""
-    select emptied_at, delivered_at, canceled_at,
-      was_overtaken or (status = 'open' and card_code in (select code from {lost})) as is_stray,
-      case when status = 'open'
-        then (select first_overtaken_at from {lost} where code = refill.card_code)
-        else first_overtaken_at end as first_overtaken_at
-    from {refills.since(member, parts_loop, start)} where not is_first_fill
+    select emptied_at, delivered_at, canceled_at, was_overtaken or lost.id is not null as is_stray,
+      coalesce(refill.first_overtaken_at, lost.first_overtaken_at) as first_overtaken_at
+    from {refills.since(member, parts_loop, start)}
+      left join {lost} lost on status = 'open' and lost.code = card_code
+    where not is_first_fill
     """)
 }
 

@@ -218,6 +218,35 @@ test "a stray bin that was soon overtaken doesn't hold back a reduction" {
   })
 }
 
+test "a stray is first overtaken by the scan that arrives first, even if another is dated before it" {
+  with_server(() => {
+    bolts = warmed_up_loop(8)
+    _ = bolts.factory.scan("A", "emptied", 21 * hour)
+    for (code, start) in [("B", 30), ("C", 30), ("D", 22)] { quick_trip(bolts, code, start * hour) }
+    expect_advice(bolts, "reduce 7 to 5", kept_for_strays: 1)
+  })
+}
+
+test "a retired stray counts until it was overtaken, even by a scanner whose clock was ahead" {
+  with_server(() => {
+    (bolts, now) = (add_factory().add_loop(), 7 * 24 * hour)
+    for i in 0..7 { _ = bolts.add_card("bin{i}") }
+    for (code, at) in [("bin6", 1), ("bin0", 10), ("bin1", 10)] {
+      _ = bolts.factory.scan(code, "emptied", at)
+    }
+
+    for code in ["bin0", "bin1"] {
+      for stage in ["filled", "delivered"] { _ = bolts.factory.scan(code, stage, now + 1) }
+    }
+
+    // The period begins between the retirement and the time of those scans.
+    _ = bolts.factory.retire("bin6")
+    wait(24h + 30s)
+    for i in 2..12 { quick_trip(bolts, "bin{i % 6}", now + i * hour) }
+    expect summary(bolts, "days=1") == "reduce 6 to 5"
+  })
+}
+
 test "the engineer gets a recommendation for each loop" {
   with_server(() => {
     factory = steady_loop(6).factory
