@@ -32,6 +32,22 @@ test "a card that's overtaken three times is missing, until it's scanned on, fou
   })
 }
 
+test "the time of a card's first overtaking is in no reply, so a retry gets the same one" {
+  with_server(() => {
+    factory = add_factory()
+    bolts = factory.add_loop()
+    _ = bolts.add_card("lost", "emptied")
+    _ = bolts.add_card("A")
+    factory.trip("A", 100, 30)
+    expect overtaken(factory, "lost") == 1 and not factory.get("cards/lost").contains("first_")
+
+    retrying = factory.operator.with_header("idempotency-key", "the same request")
+    first = factory.scan_as(retrying, "lost", "collected", 200)
+    expect first.text_at("outcome") == "moved"
+    expect factory.scan_as(retrying, "lost", "collected", 200).body == first.body
+  })
+}
+
 test "a card is overtaken in any stage, even one that the others aren't scanned in" {
   with_server(() => {
     factory = add_factory()

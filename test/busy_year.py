@@ -26,6 +26,34 @@ alter table refill enable trigger user;
 analyze
 """
 
+# For 200 hours, a bin strayed every hour, and was first overtaken a day later.
+STRAYS = """
+with added as (
+  insert into card (factory_id, loop_id, code, stage, since, overtaken, first_overtaken_at)
+  select factory_id, id, 'stray-' || n, 'emptied', at, 3, at + interval '24 hours'
+  from parts_loop, generate_series(0, 199) n,
+       lateral (select now() - (n + 1000) * interval '1 hour' as at) emptying
+  returning *)
+insert into refill (factory_id, loop_id, card_code, is_first_fill, emptied_at)
+select factory_id, loop_id, code, false, since from added
+"""
+
+# A stuck scanner has repeated one card's emptying, lately at times after its delivery.
+REPEATS = f"""
+alter table scan disable trigger user;
+insert into scan (factory_id, card_id, account_id, stage, scanned_at, outcome)
+select card.factory_id, card.id, account.id, 'emptied',
+       date_trunc('second', since) + (30 - n) * interval '1 second', 'repeated'
+from card, account, generate_series({TRIPS - 1}, 0, -1) n where code = 'bin-0';
+alter table scan enable trigger user;
+analyze scan
+"""
+
+
+def load(statements):
+    subprocess.run(["psql", "-Xq", os.environ["DATABASE_URL"], "-c", statements], check=True)
+
+
 with running() as server:
     factory, token = server.add_factory()
 
@@ -37,7 +65,7 @@ with running() as server:
 
     bolts = {"part": "M8", "station": "Press 1", "parts_per_bin": 10**9}
     loop = f"/loops/{timed('/loops', bolts)['id']}"
-    subprocess.run(["psql", "-Xq", os.environ["DATABASE_URL"], "-c", HISTORY], check=True)
+    load(HISTORY)
 
     assert timed(f"{loop}/stock")["delivered"]["parts"] == 10**12
     whole_trip = timed(f"{loop}/trip-times?days=366")["whole_trip"]
@@ -47,6 +75,19 @@ with running() as server:
     advice = timed(f"{loop}/recommendation?days=366")
     assert (advice["action"], advice["recommended_bins"]) == ("reduce", 602), advice
     assert timed("/recommendations?days=366")["items"] == [advice]
+
+    # 10 strays were away at once in the replay, and 24 in the second count.
+    load(STRAYS)
+    advice = timed(f"{loop}/recommendation?days=366")
+    assert (advice["recommended_bins"], advice["kept_for_strays"]) == (626, 14), advice
+    for n in range(200):
+        server.call(token, f"{factory}/cards/stray-{n}/retire", {})
+    assert timed("/recommendations?days=366")["items"] == [{**advice, "missing_bins": 0}]
+
+    load(REPEATS)
+    latest = timed("/cards/bin-0/scans")["items"][0]
+    again = {"stage": "emptied", "scanned_at": latest["scanned_at"]}
+    assert timed("/cards/bin-0/scans", again)["outcome"] == "repeated"
 
     # The newest bins are used first, so they overtake all but those in their own batch.
     for n in range(3):
