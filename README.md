@@ -67,15 +67,28 @@ The 409 is `out_of_order`, and asks for the missed step to be scanned first. The
 
 **Missing cards.** A card is overtaken when another reaches its stage more than `batch_seconds` after it did, and leaves first. After `missing_after` of those it's missing, until it moves, is found or is retired.
 
-**Recommendations.** The replay empties each bin when it really was emptied, and brings it back when it really came. The line waits whenever all of the bins are away. The `action` is `increase` if the bins in use would have left it waiting, and `reduce` if there are more than the fewest that never wait plus `spare_bins`. Both recommend that sum. Otherwise it's `keep`, or `too_few_trips`. `replays` shows the waits with nearby numbers of bins. Nothing changes until the engineer adds or retires cards. Retire each card as its bin is emptied, since bins that are held back look like a stoppage at the supplier until another overtakes them.
+**Recommendations.** The replay empties each bin when it really was emptied, and brings it back when it really came. The line waits whenever all of the bins are away. The `action` is `increase` if the bins in use would have left it waiting, and `reduce` if there are more than the fewest that never wait plus `spare_bins`. Both recommend that sum. Otherwise it's `keep`, or `too_few_trips`. `replays` shows the waits with numbers of bins near today's and the recommended one. Nothing changes until the engineer adds or retires cards.
 
-NOTES.md has the finer rules, and the open questions.
+**Strays.** A bin is stray if its card is missing, or had been overtaken when it was retired. The replay gives its undelivered trip the median time, so that a loss isn't taken for slow supply. That can hide a stoppage, so a reduction is checked against a second count, in which a stray is away until it was first overtaken, or for the median time if that's longer. The advice is `reduce` to the fewest bins that never wait in that count plus `spare_bins`, if that's below `bins_in_use`, and otherwise `keep`. `kept_for_strays` is how many more bins are recommended than without this check. The check never asks for an increase, and doesn't change the waits in `replays`.
+
+NOTES.md has the finer rules.
+
+## Limits
+- **Scans are judged once, as they arrive.** If late uploads made a real emptying look like a repeat, scan it anew, so that it has a new time.
+- **Scanners need right clocks.** A second `emptied` scan that first arrives after a delivery that's dated before it counts as a real emptying.
+- **Empty means empty by the last scan.** So a `collected` card may be retired, even if the supplier has filled its bin without a scan.
+- **A full bin that's lost can't be retired.** Leave its card missing, and add another. Don't scan it on, which distorts the replay.
+- **Empties that are held back count as away** until they're retired, if nothing overtakes them first. So retire each card as its bin is emptied.
+- **The line is taken to use its oldest bin first,** and to wait whenever it has no full bin, even at night.
+- **A supplier can tell from its own ids** how many loops, accounts and factories were set up earlier.
+- **Nothing limits how many requests an account sends.**
 
 ## What's proved, checked and tested
 The proofs can't see which rows a SQL statement reads or writes, so each stops there.
 
 **Proved of scans and retirement,** for requests that aren't refused:
-- A scan orders a refill exactly when a delivered bin is emptied after it arrived, by the scanner's time, and never orders two. A scan that has moved a card does nothing if it's sent again, whatever came in between. Any other is judged afresh, so repeats are only known if the scanners' clocks put them before the delivery.
+- Every scan is looked for in its card's list. One that's found there moves nothing and orders nothing, whatever came in between. Listing a scan, and finding it again, are only tested.
+- Any other scan orders a refill exactly when a delivered bin is emptied after it arrived, by the scanner's time, and never orders two. A scan that has moved a card does nothing if it's sent again, even without the list.
 - A card is retired only when it's `emptied` or `collected`, and no scan moves it afterward.
 - A scan is judged against the card that it names. What a scan or a retirement makes of a card is saved, and is what the reply shows.
 - In every route, a card is saved only with a state that a scan or a retirement made, and that never goes back from the one that was read. A refill is ordered only for a new card, or for one that a scan has just emptied. Adding a card and counting overtakings are the only other writes to cards, and what those write is only tested.
@@ -84,11 +97,12 @@ The proofs can't see which rows a SQL statement reads or writes, so each stops t
 
 **Proved of a recommendation,** for the refills and the stock that were loaded:
 - Every bin that was consumed in the period is replayed. A delivered trip keeps its real times, from the period's start on. Any other takes the median time, or as long as it was waited for if that's longer: until now, or until its card was retired.
-- But a stray bin's undelivered trip takes just the median time, however long it was gone. A bin is stray if its card is missing, or had been overtaken when it was retired.
+- But a stray bin's undelivered trip takes just the median time in the replay. In the second count, it lasts until its recorded first overtaking, if that's later.
 - A replay reports no waits exactly when a bin is at the line at every moment.
-- `action`, `recommended_bins` and `replays` come from one replay, and agree. A change is shown with its own replay, and no replay with the recommended bins or more has a wait.
-- A reduction would never have left the line waiting, even without its spare bins. Apart from strays, it keeps more bins than were away at any one time in the period, and more than are expected now.
-- A reduction is recommended whenever there's a bin too many and enough trips to show it, and an increase whenever bins were consumed and those in use would have left the line waiting.
+- All of `replays` comes from one replay, and agrees with `action` and `recommended_bins`. A change is shown with its own replay, and no replay with the recommended bins or more has a wait.
+- Even without its spare bins, a reduction would never have left the line waiting, in the replay or in the second count. It keeps more bins than were away at any one time in the period, counting each stray until its recorded first overtaking, and more than are expected now, apart from strays.
+- A reduction is recommended whenever both counts have a bin too many and there are enough trips to show it, and an increase whenever bins were consumed and those in use would have left the line waiting in the replay.
+- The second count changes nothing but a reduction, which it can only make smaller or turn into `keep`. `kept_for_strays` is the difference in bins.
 
 **Checked by the database at each write:**
 - A card has exactly one stage. It only moves on in its trip, or from `delivered` to a later `emptied`, and its `since` never goes back.
@@ -98,6 +112,6 @@ The proofs can't see which rows a SQL statement reads or writes, so each stops t
 
 **Only tested:**
 - Which requests are refused, and which scans move a card on in its trip.
-- Loading and saving, including which refills are loaded for a replay, and which cards are missing or stray. src/model.tests compares those with a plain model.
+- Loading and saving, including which refills are loaded for a replay, which cards are missing or stray, and when each was first overtaken. src/model.tests compares those with a plain model.
 - Who may reach what. src/suppliers.tests expects a supplier to get the same replies on every route, with and without another loop's cards, scans and refills. It doesn't compare how long they take, and the id of a supplier's own loop does tell how many were set up before it.
 - Trip times, how often and how long the line waits, scans that race or meet a crash, and reports on a year of half a million trips.

@@ -65,7 +65,7 @@ fn expect_hidden(whose: Whose) {
   })
 }
 
-// Loops are numbered in turn, so one that it's given later would tell. NOTES.md asks about that.
+// Loops are numbered in turn, so one that it's given later would tell. README.md allows that.
 test "a supplier can't tell that a loop has been set up for a rival" {
   set_time_limit(10m)
   two_worlds.run(with_server, worlds => {
