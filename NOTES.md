@@ -7,6 +7,9 @@
 4. A reduction is never recommended if the replay shows it would have left the line waiting. Even without its spares, it keeps more bins than were away at any one time in the period, counting each stray until its recorded first overtaking.
 5. Every active card whose bin is away from the line has one refill on order.
 6. Nobody sees or changes another factory's data, and a supplier reaches only the loops that it supplies. Its replies don't depend on what's in the others.
+7. If all of a loop's bins were at the line before its first trip, none is missing or retired, and all are back by now, replaying that many by its calendar waits exactly `real_waiting_seconds`.
+8. A replay with more bins never waits longer.
+9. No calendar, however wrong, leads to a reduction below what would be recommended without it.
 
 ## Other rules
 - A time more than a minute ahead of the server's clock is refused, as is one before year 0 in UTC. A scanner whose clock is behind has its scans taken as stale, if that dates them before the card's last move.
@@ -24,3 +27,8 @@
 - An undelivered refill is replayed with the median trip time, or with none if no trip has finished. If it's open and its card isn't missing, it lasts at least until now, and past the loop's latest emptying, which a scanner may have dated ahead.
 - A canceled refill lasts at least until it was canceled, unless its card's `overtaken` was above 0 then, as for a bin that was lost or set aside. Where that wasn't recorded, it counts as 0.
 - A card is first overtaken at the `scanned_at` of the first scan to arrive that counts against it since it last moved or was found, even if one that arrives later is dated earlier. If old data lacks that time, later overtakings don't supply it, and the median stands.
+- A shift's times are written as `HH:MM`, and its days as `mon` to `sun`. A time zone is an IANA name, and case matters. A calendar's lists are shown as they were sent, and a day or a date that's repeated counts once. Calendars may share a name.
+- Every role that sees a loop sees its `calendar_id`.
+- Trips that began before the period are all replayed from its start, so by a calendar the one that ends first goes first. None of them counts in `emptied_off_hours`.
+- A scan that's dated ahead of the server's clock is replayed at its own time, but real waiting ends now.
+- A card from before joinings were recorded still has the time of its own, if it joined as `delivered` and hadn't moved by then.
