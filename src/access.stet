@@ -133,6 +133,23 @@ pub fn is_supplier(engineer: Engineer, edit tx: Tx, account_id: Int) -> Bool {
   account?.role == :supplier
 }
 
+pub type Calendars {}
+
+Calendars is tables.OfTenant {
+  Tenant = FactoryTenant
+  name = "calendar"
+  tenant_column = "factory_id"
+}
+
+pub Calendars is row_ids.Table {
+  Key = Int
+  fn column() -> row_ids.Column { Calendars.whole().ids_in("id") }
+}
+
+pub fn calendars(engineer: Engineer) -> sql.Writable<Calendars> {
+  Calendars.writable(engineer.member.factory)
+}
+
 pub type Loops {}
 
 Loops is tables.OfTenant {

@@ -10,6 +10,8 @@ fn set_up_factory(name: Str) -> Customer {
   factory = add_factory(name)
   bolts = factory.add_loop("{name} bolts")
   _ = factory.add_loop("{name} nuts")
+  calendar_id = factory.add_calendar(scene.calendar_json(name: "{name} days"))
+  _ = factory.engineer.patch("{factory.path}/calendars/{calendar_id}", `{"closed":["2026-12-25"]}`)
   changes = json.object()
     .put("part", "{name} screws")
     .put("station", "{name} press")
@@ -31,6 +33,7 @@ fn set_up_factory(name: Str) -> Customer {
 
   engineers_only = "POST PATCH /factories/:factory/* except /factories/:factory/cards/:code/scans /factories/:factory/cards/:code/found"
   reports = "GET /factories/:factory/recommendations /factories/:factory/loops/:id/recommendation"
+  calendars = "/factories/:factory/calendars/*"
   Customer {
     people: [factory.engineer, factory.operator, factory.supplier],
     staff: [integrator()],
@@ -40,6 +43,8 @@ fn set_up_factory(name: Str) -> Customer {
       (factory.supplier, engineers_only),
       (factory.operator, reports),
       (factory.supplier, reports),
+      (factory.operator, calendars),
+      (factory.supplier, calendars),
     ],
   }
 }

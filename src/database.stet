@@ -251,5 +251,20 @@ pub Migrations is db.Schema {
         alter table refill add first_overtaken_at timestamptz
         """,
     ),
+
+    // The closed dates are text, since Postgres has no year 0.
+    db.step(
+      "create_calendar",
+      """
+        create table calendar (
+          id bigserial primary key,
+          factory_id bigint not null references factory,
+          name text not null,
+          time_zone text not null,
+          shifts jsonb not null,
+          closed text[] not null,
+          unique (factory_id, id))
+        """,
+    ),
   ]
 }

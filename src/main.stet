@@ -10,6 +10,7 @@ import server/db { Db }
 import server/http
 import ./access
 import ./accounts
+import ./calendars
 import ./cards
 import ./database
 import ./factories
@@ -61,6 +62,7 @@ claim before refills.order(_, _, card, is_first_fill) inside db.change {
 fn add_routes(edit router: http.Router<Text>) {
   factories.add_routes(edit router)
   accounts.add_routes(edit router)
+  calendars.add_routes(edit router)
   loops.add_routes(edit router)
   cards.add_routes(edit router)
   refills.add_routes(edit router)

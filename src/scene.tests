@@ -52,6 +52,18 @@ pub fn staff_factory(id: Int, name: Str) -> TestFactory {
   TestFactory { id, path: "/factories/{id}", engineer, operator, supplier, supplier_id }
 }
 
+pub const weekdays: Str = `{"days":["mon","tue","wed","thu","fri"],"from":"06:00","to":"22:00"}`
+
+// `shifts` is the JSON of one shift, or of several with commas between them.
+pub fn calendar_json(shifts: Str = weekdays, time_zone: Str = "UTC", name: Str = "Days") -> Text {
+  "\{\"name\":\"{name}\",\"time_zone\":\"{time_zone}\",\"shifts\":[{shifts}]}"
+}
+
+// Returns the calendar's id.
+pub fn TestFactory.add_calendar(self, body: Str = calendar_json()) -> Int {
+  @engineer.post("{@path}/calendars", body).int_at("id")
+}
+
 pub data TestLoop { factory: TestFactory, id: Int, path: Text }
 
 // The loop has 50 parts in a bin, and the factory's supplier refills them.
