@@ -19,6 +19,7 @@ fn set_up_factory(name: Str) -> Customer {
     .put("missing_after", 1)
     .put("batch_seconds", 60)
     .put("supplier_id", factory.supplier_id)
+    .put("calendar_id", calendar_id)
   _ = factory.engineer.patch(bolts.path, changes.finish())
 
   _ = bolts.add_card("{name}-full")

@@ -46,6 +46,10 @@ pub fn find(engineer: Engineer, edit tx: Tx, id: Int) -> Calendar {
   error.found(tx.find<Calendar>(access.calendars(engineer), id))
 }
 
+pub fn exists(engineer: Engineer, edit tx: Tx, id: Int) -> Bool {
+  tx.one<Int>("select id from {access.calendars(engineer)} where id = {id}") is not none
+}
+
 fn change_calendar(
   engineer: Engineer,
   edit tx: Tx,

@@ -266,5 +266,12 @@ pub Migrations is db.Schema {
           unique (factory_id, id))
         """,
     ),
+    db.step(
+      "give_loop_a_calendar",
+      """
+        alter table parts_loop add calendar_id bigint,
+          add foreign key (factory_id, calendar_id) references calendar (factory_id, id)
+        """,
+    ),
   ]
 }

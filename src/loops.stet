@@ -9,6 +9,7 @@ import server/row
 import server/row_ids { Id }
 import server/verbs { Verbs }
 import ./access { Engineer, Loops, Member }
+import ./calendars
 import ./inputs { Name, Paging }
 
 pub fn add_routes(edit router: http.Router<Text>) {
@@ -32,13 +33,14 @@ pub data Settings is Json, Row {
   missing_after: Overtakings = 3,
   batch_seconds: BatchSeconds = 300,  // Bins that reach a stage this close together have no order.
   spare_bins: SpareBins = 1,  // A recommendation adds these to the fewest that would have done.
+  calendar_id: Int? = none,  // With no calendar, it's replayed by the wall clock.
 }
 
 pub data Loop is Json, Row { id: Id<Loops>, settings: format.Flat<Settings> }
 pub Loop is row_ids.Searchable { skip settings }
 
 fn add_loop(engineer: Engineer, edit tx: Tx, new: Settings) -> Created<Loop> {
-  check_supplier(engineer, edit tx, new)
+  check_ids(engineer, edit tx, new)
   rows = access.editable_loops(engineer)
   tx.insert(rows, new)
   Created(
@@ -48,9 +50,13 @@ fn add_loop(engineer: Engineer, edit tx: Tx, new: Settings) -> Created<Loop> {
   )
 }
 
-fn check_supplier(engineer: Engineer, edit tx: Tx, settings: Settings) {
+fn check_ids(engineer: Engineer, edit tx: Tx, settings: Settings) {
   if settings.supplier_id is some(id) and not access.is_supplier(engineer, edit tx, id) {
     fail error.with_field(error.bad_request("isn't one of this factory's suppliers"), "supplier_id")
+  }
+
+  if settings.calendar_id is some(id) and not calendars.exists(engineer, edit tx, id) {
+    fail error.with_field(error.bad_request("isn't one of this factory's calendars"), "calendar_id")
   }
 }
 
@@ -66,7 +72,7 @@ pub fn find(member: Member, edit tx: Tx, id: Int) -> Loop {
 fn change_loop(engineer: Engineer, edit tx: Tx, id: Int, patch: http.Patch<Settings>) -> Loop {
   before = find(engineer.member, edit tx, id)
   settings = patch.applied_to(before.settings.value)
-  check_supplier(engineer, edit tx, settings)
+  check_ids(engineer, edit tx, settings)
   after = Loop { id: before.id, settings: format.Flat(settings) }
   tx.save(access.editable_loops(engineer), before, after)
   after

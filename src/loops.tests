@@ -44,3 +44,28 @@ test "a loop's supplier is one of its own factory's suppliers" {
     }
   })
 }
+
+test "a loop's calendar is one of its own factory's, until it's cleared" {
+  with_server(() => {
+    (north, south) = (add_factory("North"), add_factory("South"))
+    (own, foreign) = (north.add_calendar(), south.add_calendar())
+    bolts = north.add_loop()
+    without = north.engineer.get(bolts.path).body
+    expect not without.contains("calendar_id")
+
+    refused = bolts.set("calendar_id", foreign)
+    expect refused.status() == 400 and refused.text_at("field") == "calendar_id"
+    expect bolts.set("calendar_id", 999).body == refused.body
+
+    expect bolts.set("calendar_id", own).int_at("calendar_id") == own
+    expect bolts.set("spare_bins", 1).int_at("calendar_id") == own
+    expect north.engineer.patch(bolts.path, `{"calendar_id":null}`).body == without
+    expect north.engineer.get(bolts.path).body == without
+
+    path = "{north.path}/loops"
+    nuts = json.object().put("part", "nuts").put("station", "A").put("parts_per_bin", 50)
+    expect north.engineer.post(path, nuts.put("calendar_id", foreign).finish()).body == refused.body
+    added = north.engineer.post(path, nuts.put("calendar_id", own).finish())
+    expect added.int_at("calendar_id") == own
+  })
+}
