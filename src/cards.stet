@@ -60,9 +60,11 @@ fn add_card(engineer: Engineer, edit tx: Tx, id: Int, new: NewCard) -> Created<C
 fn insert(engineer: Engineer, edit tx: Tx, home: Loop, new: NewCard) -> Card {
   since = new.since else Clock.now()
   inputs.check_time("since", since)
+  joined_full_at = if new.stage == :delivered { some(since) } else { none }
   tx.execute_one<Card>("""
-    insert into {access.editable_cards(engineer.member)} (loop_id, code, stage, since)
-    values ({home.id}, {new.code}, {new.stage.stage}, {since})
+    insert into {access.editable_cards(engineer.member)}
+      (loop_id, code, stage, since, joined_full_at)
+    values ({home.id}, {new.code}, {new.stage.stage}, {since}, {joined_full_at})
     on conflict (factory_id, code) do nothing returning *
     """)
     else fail error.conflict("a card already has that code", code: "code_taken")

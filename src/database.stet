@@ -273,5 +273,17 @@ pub Migrations is db.Schema {
           add foreign key (factory_id, calendar_id) references calendar (factory_id, id)
         """,
     ),
+
+    // When a card joined as `delivered`. An old card's `since` still says that, unless it has
+    // moved.
+    db.step("note_joining", "alter table card add joined_full_at timestamptz"),
+    db.step(
+      "note_joining_of_unmoved_cards",
+      """
+        update card set joined_full_at = since
+        where stage = 'delivered' and not exists (
+          select 1 from refill where factory_id = card.factory_id and card_code = card.code)
+        """,
+    ),
   ]
 }

@@ -167,3 +167,33 @@ test "a stray that was first overtaken before such times were kept takes the med
     expect reply.int_at("recommended_bins") == 3 and reply.int_at("kept_for_strays") == 0
   })
 }
+
+// `unmoved` joined at 13:00. The others were emptied at 10:00 and 11:00, and came back at 15:00.
+const cards_without_joinings: Sql = """
+  insert into factory (name) values ('North');
+  insert into parts_loop (factory_id, part, station, parts_per_bin) values (1, 'M8', 'Press', 50);
+  with added as (
+    insert into card (factory_id, loop_id, code, stage, since)
+    values (1, 1, 'unmoved', 'delivered', '2027-02-22 13:00Z'),
+      (1, 1, 'A', 'emptied', '2027-02-22 10:00Z'), (1, 1, 'B', 'emptied', '2027-02-22 11:00Z')
+    returning *)
+  insert into refill (factory_id, loop_id, card_code, is_first_fill, emptied_at)
+  select 1, 1, code, false, since from added where stage = 'emptied';
+  with delivered as (update refill set delivered_at = '2027-02-22 15:00Z')
+  update card set stage = 'delivered', since = '2027-02-22 15:00Z' where stage = 'emptied'
+  """
+
+test "a card keeps the time when it joined on a full bin, and so does an old one that hadn't moved" {
+  test_db.run(service.main, Migrations.steps[..26], inserts: [cards_without_joinings], () => {
+    factory = staff_factory(1, "North")
+    nuts = factory.add_loop("nuts")
+    _ = nuts.add_card("full", since: 60)
+    _ = nuts.add_card("empty", "emptied")
+    for code in ["unmoved", "full"] { factory.trip(code, 1000, 30) }
+    expect test_db.rows("""
+      select code, to_char(joined_full_at at time zone 'UTC', 'HH24:MI') from card
+      where joined_full_at is not null order by id
+      """)
+      == [["unmoved", "13:00"], ["full", "10:00"]]
+  })
+}
