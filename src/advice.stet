@@ -147,6 +147,13 @@ pub Action is Json
 
 pub data Advice { action: Action, bins: Int }
 
+// A check can hold a reduction back, but never takes it further.
+pub fn Advice.at_least(self, checked: Advice) -> Advice {
+  claim result.bins == max(@bins, checked.bins) and (result == self or result == checked)
+
+  if checked.bins >= @bins { checked } else { self }
+}
+
 // A reduction needs this many finished trips behind it, and at least one for each bin.
 const min_trips = 10
 
@@ -181,15 +188,16 @@ pub fn advise(past: Replay, finished_trips: Size, bins: Size, spare: Size) -> Ad
   Advice { action: :keep, bins }
 }
 
-// Returns what becomes of a reduction when strays are counted until they were first overtaken.
+// Returns what becomes of a reduction in one of the two counts, which both go by the wall clock.
 pub fn check_reduction(
   history: [Consumed],
   start: Moment,
   now: Moment,
   bins: Size,
   spare: Size,
+  strays: Strays,
 ) -> Advice {
-  spec recounted = trips_to_replay(history, start, now, :until_overtaken)
+  spec recounted = trips_to_replay(history, start, now, strays)
 
   // It reduces exactly when that count has a bin too many as well, and otherwise keeps them all.
   claim (result.action == :reduce) == never_waits(recounted, bins - spare - 1)
@@ -207,7 +215,7 @@ pub fn check_reduction(
     never_waits(trips_to_replay(history, start, now), result.bins - spare)
   }
 
-  needed = Replay(trips_to_replay(history, start, now, :until_overtaken)).fewest_bins() + spare
+  needed = Replay(trips_to_replay(history, start, now, strays)).fewest_bins() + spare
   if needed < bins {
     Advice { action: :reduce, bins: needed }
   } else {

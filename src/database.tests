@@ -197,3 +197,15 @@ test "a card keeps the time when it joined on a full bin, and so does an old one
       == [["unmoved", "13:00"], ["full", "10:00"]]
   })
 }
+
+test "an old card was at the line from the period's start, unless its joining is still known" {
+  test_db.run(service.main, Migrations.steps[..26], inserts: [cards_without_joinings], () => {
+    factory = staff_factory(1, "North")
+    bolts = TestLoop { factory, id: 1, path: "{factory.path}/loops/1" }
+    _ = bolts.set("calendar_id", factory.add_calendar())
+    if each(false, true) { factory.trip("unmoved", 1000, 30) }
+
+    // The line had no bin from 11:00 to 13:00.
+    expect factory.get("loops/1/recommendation").int_at("real_waiting_seconds") == 7200
+  })
+}

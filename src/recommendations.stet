@@ -1,17 +1,21 @@
 // Recommends a number of bins for each loop to the production engineer, who decides.
 import json { Json }
+import time { Seconds }
 import server/db { Page, Tx }
 import server/http
 import server/owned
 import server/verbs { Verbs }
 import ./access { Engineer, Member }
 import ./advice { Action, Advice, Consumed }
+import ./calendars
+import ./demand { Supply }
 import ./inputs { Period }
 import ./loops { Loop }
 import ./missing
 import ./refills
 import ./replay { Bins, Replay, Run }
 import ./stock { Stock }
+import ./stops
 
 pub fn add_routes(edit router: http.Router<Text>) {
   router.query("GET /factories/:factory/recommendations", list_recommendations)
@@ -27,6 +31,8 @@ type Recommendation is Json {
   kept_for_strays: Int,  // How many of those are only there because of the second count.
   bins_consumed: Size,
   finished_trips: Size,
+  real_waiting_seconds: Seconds?,  // Only a loop with a calendar has these two.
+  emptied_off_hours: Size?,
   replays: List<Run>,
 }
   // The action agrees with the numbers.
@@ -50,7 +56,7 @@ fn list_recommendations(
   paging: owned.Wanted<20>,
 ) -> Page<Recommendation> {
   page = tx.page<Loop>(access.loops(engineer.member), "id", paging.page())
-  items = page.items.map(parts_loop => recommend(engineer.member, edit tx, parts_loop, period))
+  items = page.items.map(parts_loop => recommend(engineer, edit tx, parts_loop, period))
   Page { items, next: page.next }
 }
 
@@ -65,66 +71,94 @@ fn show_recommendation(
   what_if: WhatIf,
 ) -> Recommendation {
   parts_loop = loops.find(engineer.member, edit tx, id)
-  recommend(engineer.member, edit tx, parts_loop, period, what_if.bins)
+  recommend(engineer, edit tx, parts_loop, period, what_if.bins)
 }
 
+// What it takes to replay a loop in working time.
+data Working { calendar: calendars.Settings, supply: Supply }
+
 fn recommend(
-  member: Member,
+  engineer: Engineer,
   edit tx: Tx,
   parts_loop: Loop,
   period: Period,
   what_if: Bins? = none,
 ) -> Recommendation {
   // It's drawn from this loop's stock, and from all of the history that was loaded for the period.
-  claim before Recommendation.new(of, held, history, start, now, extra) {
+  claim before Recommendation.new(of, held, history, working, start, now, extra) {
     of == parts_loop
       and extra == what_if
       and start == now - period.days * 24h
       and Clock.now returned now
       and stock.load(_, _, parts_loop) returned held
       and load_history(_, _, parts_loop, start) returned history
+      and load_working(_, _, parts_loop, held, start) returned working
   }
 
   claim if succeeds { Recommendation.new returned result }
 
   now = Clock.now()
-  held = stock.load(member, edit tx, parts_loop)
-  history = load_history(member, edit tx, parts_loop, period.start(now))
-  Recommendation(parts_loop, held, history, period.start(now), now, what_if)
+  held = stock.load(engineer.member, edit tx, parts_loop)
+  history = load_history(engineer.member, edit tx, parts_loop, period.start(now))
+  working = load_working(engineer, edit tx, parts_loop, held, period.start(now))
+  Recommendation(parts_loop, held, history, working, period.start(now), now, what_if)
 }
 
 fn Recommendation.new(
   parts_loop: Loop,
   held: Stock,
   history: [Consumed],
+  working: Working?,
   start: Moment,
   now: Moment,
   what_if: Bins?,
 ) -> Recommendation {
-  // Each run that's shown comes from one replay of the whole history.
-  spec replayed = Replay(advice.trips_to_replay(history, start, now))
-  claim every run in result.replays { run == replayed.run(run.bins) }
+  // Each run that's shown comes from one replay of the whole history, in working time if the loop
+  // has a calendar.
+  spec wall_trips = advice.trips_to_replay(history, start, now)
+  spec measured = working.map(it => demand.measure(wall_trips, it.supply, it.calendar, start, now))
+  spec replayed = Replay(if measured is some((paced, _)) { paced.trips } else { wall_trips })
+  claim every run in result.replays {
+    run
+      == if working is none { replayed.run(run.bins) } else { stops.run(replayed.trips, run.bins) }
+  }
+
+  claim result.real_waiting_seconds == measured.map(it => it.0.real_waiting)
+  claim result.emptied_off_hours == measured.map(it => it.1)
   claim if what_if is some(bins) { result.replays.any(run => run.bins == bins) }
-  claim result.bins_consumed == replayed.trips.size
+  claim result.bins_consumed == wall_trips.size
   claim result.finished_trips == history.count(bin => bin.delivered_at is not none)
   claim result.bins_in_use == held.bins - held.missing and result.missing_bins == held.missing
 
-  // So does the advice, except that a reduction is checked again, which can only keep more bins.
+  // So does the advice, except that a reduction goes to the most bins that it or either count by
+  // the wall clock needs.
   spec spare = parts_loop.settings.value.spare_bins
   spec first = advice.advise(replayed, result.finished_trips, result.bins_in_use, spare)
   spec given = Advice { action: result.action, bins: result.recommended_bins }
+  spec counted = advice.check_reduction(history, start, now, result.bins_in_use, spare, :usual_time)
+  spec recounted =
+    advice.check_reduction(history, start, now, result.bins_in_use, spare, :until_overtaken)
   claim if first.action == :reduce {
-    given == advice.check_reduction(history, start, now, result.bins_in_use, spare)
+    given.bins == max(first.bins, max(counted.bins, recounted.bins))
+      and given.action is :reduce | :keep
+      and result.kept_for_strays == given.bins - max(first.bins, counted.bins)
   } else {
-    given == first
+    given == first and result.kept_for_strays == 0
   }
 
-  claim result.kept_for_strays == given.bins - first.bins and result.kept_for_strays >= 0
+  claim result.kept_for_strays >= 0
+
+  // Without a calendar, the replay is the first count, so only the second can hold a reduction
+  // back.
+  claim if working is none and first.action == :reduce { counted == first and given == recounted }
 
   // Even without its spares, a reduced loop has more bins than were really away at any one time,
   // counting each stray until it was first overtaken, and more than it's expecting now.
   spec kept = result.recommended_bins - spare
-  claim if result.action == :reduce { replay.never_waits(replayed.trips, kept) }
+  claim if result.action == :reduce {
+    replay.never_waits(replayed.trips, kept) and replay.never_waits(wall_trips, kept)
+  }
+
   claim if result.action == :reduce {
     every at: Moment {
       if start <= at < now {
@@ -140,13 +174,29 @@ fn Recommendation.new(
   // A missing bin feeds nobody, so counting it could make a loop that's short look overstocked.
   bins_in_use = held.bins - held.missing
   finished_trips = history.count(bin => bin.delivered_at is not none)
-  past = Replay(advice.trips_to_replay(history, start, now))
+  var trips = advice.trips_to_replay(history, start, now)
+  var real_waiting_seconds: Seconds? = none, emptied_off_hours: Size? = none
+  if working is some(Working { calendar, supply }) {
+    (needed, off_hours) = demand.measure(trips, supply, calendar, start, now)
+    real_waiting_seconds = needed.real_waiting
+    emptied_off_hours = off_hours
+    trips = needed.trips
+  }
+
+  past = Replay(trips)
+
+  // A wrong calendar can make every trip look short, so a reduction has to pass the wall clock too.
   spare_bins = parts_loop.settings.value.spare_bins
-  unchecked = advice.advise(past, finished_trips, bins_in_use, spare_bins)
-  advised = if unchecked.action == :reduce {
-    advice.check_reduction(history, start, now, bins_in_use, spare_bins)
-  } else {
-    unchecked
+  var advised = advice.advise(past, finished_trips, bins_in_use, spare_bins)
+  if advised.action == :reduce and working is not none {
+    checked = advice.check_reduction(history, start, now, bins_in_use, spare_bins, :usual_time)
+    advised = advised.at_least(checked)
+  }
+
+  without_strays = advised.bins
+  if advised.action == :reduce {
+    checked = advice.check_reduction(history, start, now, bins_in_use, spare_bins, :until_overtaken)
+    advised = advised.at_least(checked)
   }
 
   Recommendation {
@@ -155,10 +205,14 @@ fn Recommendation.new(
     bins_in_use,
     missing_bins: held.missing,
     recommended_bins: advised.bins,
-    kept_for_strays: advised.bins - unchecked.bins,
+    kept_for_strays: advised.bins - without_strays,
     bins_consumed: past.trips.size,
     finished_trips,
-    replays: numbers_to_show(bins_in_use, advised.bins, what_if).map(bins => past.run(bins)),
+    real_waiting_seconds,
+    emptied_off_hours,
+    replays: numbers_to_show(bins_in_use, advised.bins, what_if).map(bins => {
+      if working is none { past.run(bins) } else { stops.run(past.trips, bins) }
+    }),
   }
 }
 
@@ -171,6 +225,34 @@ fn load_history(member: Member, edit tx: Tx, parts_loop: Loop, start: Moment) ->
       left join {lost} lost on status = 'open' and lost.code = card_code
     where not is_first_fill
     """)
+}
+
+fn load_working(
+  engineer: Engineer,
+  edit tx: Tx,
+  parts_loop: Loop,
+  held: Stock,
+  start: Moment,
+) -> Working? {
+  claim if succeeds {
+    (result is none) == (parts_loop.settings.value.calendar_id is none)
+  }
+
+  calendar = calendars.find(engineer, edit tx, try parts_loop.settings.value.calendar_id)
+  member = engineer.member
+  lost = missing.missing_cards(member).where("loop_id = {parts_loop.id} and stage = 'delivered'")
+
+  // A card with no time of joining has no such arrival, and so was there from the start.
+  arrivals = tx.all<Moment>("""
+    select at from (
+      select card_code as code, delivered_at as at from {refills.since(member, parts_loop, start)}
+      union all
+      select code, joined_full_at from {access.cards(member)} where loop_id = {parts_loop.id}
+    ) arrival
+    where at > {start} and (code, at) not in (select code, since from {lost})
+    """)
+  supply = Supply { arrivals, at_line: held.delivered.bins - held.delivered.missing }
+  Working { calendar: calendar.settings.value, supply }
 }
 
 // Returns the numbers of bins within two of today's or of the recommended one, and `what_if`.

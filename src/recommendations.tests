@@ -196,6 +196,21 @@ test "a reduction keeps enough bins for the strays that were away in a stoppage"
   })
 }
 
+test "with a calendar, `kept_for_strays` is what the second count adds to the other two" {
+  with_server(() => {
+    bolts = stopped_loop(10)
+    add_new_cards(bolts, 3)
+
+    // By this calendar, no bin was ever away in working time.
+    calendar = scene.calendar_json(`{"days":["mon"],"from":"09:50","to":"09:55"}`)
+    id = bolts.factory.add_calendar("{calendar.trim_suffix("}")},\"closed\":[\"2027-03-01\"]}")
+    _ = bolts.set("calendar_id", id)
+    expect_advice(bolts, "reduce 10 to 8", kept_for_strays: 3)
+    _ = bolts.set("spare_bins", 4)
+    expect_advice(bolts, "keep 10 to 10", kept_for_strays: 2)
+  })
+}
+
 test "stray bins change no advice but a reduction" {
   with_server(() => {
     bolts = stopped_loop(6)

@@ -1,0 +1,191 @@
+// Recommendations for loops that have a calendar.
+import keys { KeyChecks }
+import time
+import server/scenarios { Reply }
+import ./scene { TestLoop, add_factory, calendar_json, minute, test_keys, weekdays, with_server }
+
+with scenarios, Keys, KeyChecks = test_keys()
+
+// Days are counted from the Monday of the week before last.
+fn at(day: Int, hour: Int) -> Int { ((day - 7) * 24 + hour - 9) * 60 }
+
+fn loop_with(codes: [Text], calendar: Str = calendar_json(), since: Int = at(0, 6)) -> TestLoop {
+  factory = add_factory()
+  bolts = factory.add_loop()
+  expect bolts.set("calendar_id", factory.add_calendar(calendar)).status() == 200
+  for code in codes { _ = bolts.add_card(code, since: since) }
+  bolts
+}
+
+fn change_calendar(bolts: TestLoop, changes: Str) {
+  expect bolts.factory.engineer.patch("{bolts.factory.path}/calendars/1", changes).status() == 200
+}
+
+fn clear_calendar(bolts: TestLoop) {
+  expect bolts.factory.engineer.patch(bolts.path, `{"calendar_id":null}`).status() == 200
+}
+
+// Each trip is a card's code, when it's emptied and when it's back. Scans go in the order of time.
+fn send_trips(bolts: TestLoop, trips: [(Text, Int, Int)]) {
+  var scans = List<(Int, Text, Text)>()
+  for (code, start, end) in trips {
+    scans.extend([(start, code, "emptied"), (end, code, "filled"), (end, code, "delivered")])
+  }
+
+  for (scanned_at, code, stage) in scans.sorted_by(scan => scan.0) {
+    expect bolts.factory.scan(code, stage, scanned_at).text_at("card.stage") == stage
+  }
+}
+
+// Both routes have to give the same.
+fn recommendation(bolts: TestLoop, query: Str = "") -> Reply {
+  reply = bolts.factory.engineer.get("{bolts.path}/recommendation?{query}")
+  expect bolts.factory.get("recommendations?{query}").json_at("items.0") == reply.body
+  reply
+}
+
+fn expect_advice(bolts: TestLoop, advised: Str, numbers: [(Text, Int)] = []) {
+  reply = recommendation(bolts)
+  (in_use, recommended) = (reply.int_at("bins_in_use"), reply.int_at("recommended_bins"))
+  expect "{reply.text_at("action")} {in_use} to {recommended}" == advised
+  for (field, number) in numbers { expect (field, reply.int_at(field)) == (field, number) }
+}
+
+// Returns the bins, the waits and their seconds for each replay.
+fn replays(bolts: TestLoop) -> List<(Int, Int, Int)> {
+  reply = recommendation(bolts)
+  List.filled_by(reply.int_at("replays.size"), i => {
+    run = "replays.{i}"
+    (reply.int_at("{run}.bins"), reply.int_at("{run}.waits"), reply.int_at("{run}.waiting_seconds"))
+  })
+}
+
+// A and B are emptied in turn, as fast as trips of four hours allow.
+fn starve(bolts: TestLoop, day: Int) {
+  hours = [7, 8, 12, 13, 17, 18]
+  send_trips(bolts, List.filled_by(6, i => {
+    (if i % 2 == 0 { "A" } else { "B" }, at(day, hours[i]), at(day, hours[i] + 4))
+  }))
+}
+
+test "a starved loop is sized in one step" {
+  with_server(() => {
+    overlapping = "{weekdays},{`{"days":["mon"],"from":"08:00","to":"12:00"}`}"
+    bolts = loop_with(["A", "B"], calendar_json(each(copy weekdays, overlapping)))
+    starve(bolts, 0)
+    expect_advice(bolts, "increase 2 to 6", [
+      ("real_waiting_seconds", 32400),
+      ("emptied_off_hours", 0),
+    ])
+    expect replays(bolts)[..5]
+      == [(1, 6, 86400), (2, 3, 32400), (3, 2, 14400), (4, 1, 3600), (5, 0, 0)]
+
+    clear_calendar(bolts)
+    expect_advice(bolts, "increase 2 to 4")
+    for field in ["real_waiting_seconds", "emptied_off_hours"] {
+      expect not recommendation(bolts).contains(field)
+    }
+  })
+}
+
+test "an engineer who adds enough bins isn't told to take them out again" {
+  with_server(() => {
+    bolts = loop_with(["A", "B"])
+    for day in 0..2 { starve(bolts, day) }
+    for code in ["C", "D", "E", "F"] { _ = bolts.add_card(code, since: at(2, 6)) }
+    expect_advice(bolts, "keep 6 to 6", [("real_waiting_seconds", 64800), ("kept_for_strays", 0)])
+
+    clear_calendar(bolts)
+    expect_advice(bolts, "reduce 6 to 4")
+
+    _ = bolts.set("calendar_id", 1)
+    for code in ["G", "H"] { _ = bolts.add_card(code, since: at(2, 6)) }
+    expect_advice(bolts, "reduce 8 to 6", [("kept_for_strays", 0)])
+  })
+}
+
+test "a missing bin wasn't at the line, unless it's found there" {
+  with_server(() => {
+    bolts = loop_with(["A", "B"])
+    _ = bolts.add_card("C", since: at(0, 5))
+    starve(bolts, 0)
+    expect_advice(bolts, "increase 2 to 6", [("missing_bins", 1), ("real_waiting_seconds", 32400)])
+
+    _ = bolts.factory.operator.post("{bolts.factory.path}/cards/C/found", "")
+    expect_advice(bolts, "too_few_trips 3 to 3", [("real_waiting_seconds", 0)])
+  })
+}
+
+test "nights, weekends and closed dates aren't waiting" {
+  with_server(() => {
+    bolts = loop_with(["A"])
+    send_trips(bolts, [("A", at(4, 21), at(8, 7))])
+    expect_advice(bolts, "increase 1 to 3", [("real_waiting_seconds", 64800)])
+
+    change_calendar(bolts, `{"closed":["2027-02-22"]}`)
+    expect_advice(bolts, "increase 1 to 3", [("real_waiting_seconds", 7200)])
+  })
+}
+
+test "bins that are away only overnight leave nobody waiting" {
+  with_server(() => {
+    bolts = loop_with(["A", "B"])
+    send_trips(bolts, [("A", at(0, 22), at(1, 5)), ("B", at(0, 23), at(1, 5))])
+    expect_advice(bolts, "too_few_trips 2 to 2", [
+      ("real_waiting_seconds", 0),
+      ("emptied_off_hours", 2),
+      ("bins_consumed", 2),
+    ])
+    expect replays(bolts) == [(1, 0, 0), (2, 0, 0), (3, 0, 0), (4, 0, 0)]
+
+    clear_calendar(bolts)
+    expect_advice(bolts, "increase 2 to 4")
+  })
+}
+
+const sundays: Str = `{"days":["sun"],"from":"06:00","to":"22:00"}`
+
+test "a wrong calendar shows, and takes a reduction no further than the wall clock does" {
+  with_server(() => {
+    codes: List<Text> = ["A", "B", "C", "D", "E", "F", "G", "H"]
+    bolts = loop_with(codes, calendar_json(sundays))
+    send_trips(bolts, List.filled_by(12, i => (codes[i % 8], at(0, 7 + i), at(0, 10 + i))))
+    expect_advice(bolts, "reduce 8 to 5", [("emptied_off_hours", 12), ("kept_for_strays", 0)])
+
+    _ = bolts.set("spare_bins", 4)
+    expect_advice(bolts, "keep 8 to 8", [("kept_for_strays", 0)])
+  })
+}
+
+test "waiting goes by the local clock when that changes" {
+  with_server(() => {
+    (joining, waited) = each(("2026-10-24T06:00:00Z", 7200), ("2026-03-28T06:00:00Z", 0))
+    since = ((time.parse(joining) else panic("that's a time")) - minute(0)) / 1m
+    calendar = calendar_json(`{"days":["sun"],"from":"02:00","to":"03:00"}`, "Europe/Berlin")
+    bolts = loop_with(["A"], calendar, since)
+    send_trips(bolts, [("A", since + 6 * 60, since + 54 * 60)])
+    expect recommendation(bolts, "days=366").int_at("real_waiting_seconds") == waited
+  })
+}
+
+test "a new card ends a wait when it joins full, or else when its first fill is delivered" {
+  with_server(() => {
+    bolts = loop_with(["A"])
+    send_trips(bolts, [("A", at(0, 7), at(0, 20))])
+    stage = each("delivered", "emptied")
+    _ = bolts.add_card("B", stage, since: at(0, 9))
+    if stage == "emptied" {
+      for step in ["filled", "delivered"] { _ = bolts.factory.scan("B", step, at(0, 12)) }
+    }
+
+    send_trips(bolts, [("B", at(0, 19), at(0, 21))])
+    hours = if stage == "emptied" { 6 } else { 3 }
+    expect recommendation(bolts).int_at("real_waiting_seconds") == hours * 3600
+  })
+}
+
+test "a loop that has consumed nothing hasn't waited" {
+  with_server(() => {
+    expect_advice(loop_with([]), "too_few_trips 0 to 0", [("real_waiting_seconds", 0)])
+  })
+}
