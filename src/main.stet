@@ -71,10 +71,11 @@ fn add_routes(edit router: http.Router<Text>) {
   stock.add_routes(edit router)
 
   // A year of a busy loop is half a million trips, and a page of those nears the usual CPU limit.
-  router.with(http.Options { cpu: 1s }, reports => {
-    trip_times.add_routes(edit reports)
-    recommendations.add_routes(edit reports)
-  })
+  router.with(http.Options { cpu: 1s }, reports => trip_times.add_routes(edit reports))
+
+  // Replaying such a year by a calendar takes most of a second, and a page has up to 20 loops. One
+  // with too many trips meets the memory limit long before this, and gets 507.
+  router.with(http.Options { cpu: 30s }, reports => recommendations.add_routes(edit reports))
 
   router.health("/healthz", () => true)
 }

@@ -3,7 +3,7 @@
 import os
 import subprocess
 import time
-from datetime import datetime, timezone
+from datetime import date, datetime, timedelta, timezone
 
 from support.service import running
 
@@ -50,6 +50,27 @@ analyze scan
 """
 
 
+def clock_time(minute):
+    return f"{minute // 60:02}:{minute % 60:02}"
+
+
+EVERY_DAY = ["mon", "tue", "wed", "thu", "fri", "sat", "sun"]
+ALWAYS = {
+    "name": "Always",
+    "time_zone": "Europe/Berlin",
+    "shifts": [{"days": EVERY_DAY, "from": "00:00", "to": "24:00"}],
+}
+
+# The largest calendar: 50 shifts of 20 minutes each day, and every other date closed.
+LARGEST = {
+    "shifts": [
+        {"days": EVERY_DAY, "from": clock_time(at), "to": clock_time(at + 20)}
+        for at in range(0, 50 * 28, 28)
+    ],
+    "closed": [str(date.today() - timedelta(days=2 * n)) for n in range(1000)],
+}
+
+
 def load(statements):
     subprocess.run(["psql", "-Xq", os.environ["DATABASE_URL"], "-c", statements], check=True)
 
@@ -57,9 +78,9 @@ def load(statements):
 with running() as server:
     factory, token = server.add_factory()
 
-    def timed(path, body=None):
+    def timed(path, body=None, method=None):
         began = time.monotonic()
-        reply = server.call(token, factory + path, body)
+        reply = server.call(token, factory + path, body, method)
         print(f"{time.monotonic() - began:6.3f} s  {path}")
         return reply
 
@@ -75,6 +96,22 @@ with running() as server:
     advice = timed(f"{loop}/recommendation?days=366")
     assert (advice["action"], advice["recommended_bins"]) == ("reduce", 602), advice
     assert timed("/recommendations?days=366")["items"] == [advice]
+
+    # A line that always works and never waited needs just as many by its calendar. With one bin,
+    # it would stop for the whole of each trip.
+    calendar = timed("/calendars", ALWAYS)["id"]
+    timed(loop, {"calendar_id": calendar}, "PATCH")
+    paced = timed(f"{loop}/recommendation?days=366&bins=1")
+    assert (paced["action"], paced["recommended_bins"]) == ("reduce", 602), paced
+    assert (paced["real_waiting_seconds"], paced["emptied_off_hours"]) == (0, 0), paced
+    assert paced["replays"][0] == {"bins": 1, "waits": TRIPS, "waiting_seconds": TRIPS * 36_000}
+
+    # This calendar is wrong for the line, which shows, and leads to no further reduction.
+    timed(f"/calendars/{calendar}", LARGEST, "PATCH")
+    paced = timed(f"{loop}/recommendation?days=366")
+    assert paced["recommended_bins"] >= 602 and paced["emptied_off_hours"] > TRIPS / 2, paced
+    assert timed("/recommendations?days=366")["items"] == [paced]
+    timed(loop, {"calendar_id": None}, "PATCH")
 
     # 10 strays were away at once in the replay, and 24 in the second count.
     load(STRAYS)

@@ -14,12 +14,13 @@ class Service:
     def __init__(self, port):
         self.url = f"http://127.0.0.1:{port}"
 
-    def call(self, token, path, body=None):
-        """Sends a POST if there's a body, or else a GET. Raises unless the reply is a 2xx."""
+    def call(self, token, path, body=None, method=None):
+        """By default sends a POST if there's a body, or else a GET. Raises unless it gets a 2xx."""
         request = urllib.request.Request(
             self.url + path,
             data=None if body is None else json.dumps(body).encode(),
             headers={"Authorization": f"Bearer {token}", "Content-Type": "application/json"},
+            method=method,
         )
         opener = urllib.request.build_opener(urllib.request.ProxyHandler({}))
         with opener.open(request, timeout=120) as reply:
