@@ -4,7 +4,7 @@ import json
 import keys { KeyChecks }
 import random
 import server/scenarios
-import ./scene { TestFactory, TestLoop, add_factory, column, test_keys, with_server }
+import ./scene { TestFactory, TestLoop, add_factory, calendar_json, column, test_keys, with_server }
 
 with scenarios, Keys, KeyChecks = test_keys()
 
@@ -22,7 +22,14 @@ data Card {
 
 data Refill { card: Int, is_first_fill: Bool, emptied_at: Int, delivered_at: Int? = none }
 data Scan { card: Int, stage: Stage, at: Int }
-data Model { cards: List<Card> = [], refills: List<Refill> = [], listed: List<Scan> = [] }
+data Stay { card: Int, from: Int, until: Int? = none }  // A bin's time at the line.
+
+data Model {
+  cards: List<Card> = [],
+  refills: List<Refill> = [],
+  listed: List<Scan> = [],
+  stays: List<Stay> = [],
+}
 
 const now = 7 * 24 * 60
 const day_ago = now - 24 * 60
@@ -67,9 +74,12 @@ fn Model.judge(edit self, scan: Scan) -> Text {
   @cards[scan.card] = Card { ..was, stage: scan.stage, since: scan.at, overtaken: 0 }
   if scan.stage == :emptied {
     @refills.push(Refill { card: scan.card, is_first_fill: false, emptied_at: scan.at })
+    edit stay = @stays.last_where(each => each.card == scan.card) else panic("it was at the line")
+    stay.until = scan.at
   } else if scan.stage == :delivered {
     edit refill = @refills.last_where(each => each.card == scan.card) else panic("it was away")
     refill.delivered_at = scan.at
+    @stays.push(Stay { card: scan.card, from: scan.at })
   }
 
   outcome
@@ -142,9 +152,116 @@ fn Model.expect_replay(self, home: TestLoop) {
 
   expect reply.int_at("recommended_bins") == recommended
   expect reply.int_at("kept_for_strays") == kept_for_strays
+
+  @expect_replay_by_calendar(home, trips, times.size, most, most_with_strays)
+}
+
+// The period runs from 09:00 on a Sunday to 09:00 on a Monday. Nobody works in the minute after
+// either, so the few seconds that the scene takes don't show.
+const shifts: Str = """
+  \{"days":["sun"],"from":"09:05","to":"10:30"}, \{"days":["sun"],"from":"11:00","to":"15:00"},
+  \{"days":["sun","mon"],"from":"14:00","to":"24:00"}, \{"days":["mon"],"from":"00:00","to":"08:00"}
+  """
+
+fn is_working(at: Int) -> Bool {
+  (weekday, minute) = ((at + 9 * 60) / (24 * 60) % 7, (at + 9 * 60) % (24 * 60))
+  match weekday {
+    6 => 545 <= minute < 630 or minute >= 660
+    0 => minute < 480 or minute >= 840
+    else => false
+  }
+}
+
+fn count_minutes(from: Int, to: Int, counts: fn(Int) -> Bool) -> Int {
+  List.filled_by(to - from, i => from + i).count(at => counts(at))
+}
+
+fn Model.was_waiting(self, home: TestLoop, at: Int) -> Bool {
+  at < now and is_working(at) and not @stays.any(stay => {
+    card = @cards[stay.card]
+    card.loop_id == home.id
+      and stay.from <= at
+      and if stay.until is some(until) { at < until } else { not card.is_missing() }
+  })
+}
+
+// Each step is how long the line runs before it empties a bin, and how long that bin is away.
+// Returns how often the line stops, and for how many minutes.
+fn stops(steps: [(Int, Int)], bins: Int) -> (Int, Int) {
+  var at = 0, returns = List<Int>(), waits = 0, waiting = 0
+  for (running, away) in steps {
+    at += running
+    returns.push(at + away)
+    if returns.count(back => back > at) == bins { waits += 1 }
+    while returns.count(back => back > at) == bins {
+      at += 1
+      waiting += 1
+    }
+  }
+
+  (waits, waiting)
+}
+
+// `most` and `most_with_strays` are how many bins were away at once in the wall clock's two counts.
+fn Model.expect_replay_by_calendar(
+  self,
+  home: TestLoop,
+  all_trips: [(Int, Int)],
+  finished: Int,
+  most: Int,
+  most_with_strays: Int,
+) {
+  _ = home.set("calendar_id", home.factory.add_calendar(calendar_json(shifts)))
+  reply = home.factory.engineer.get("{home.path}/recommendation?days=1&bins=1")
+  trips =
+    all_trips.filter(trip => trip.1 > day_ago).map(trip => (max(trip.0, day_ago), trip.1)).sorted()
+  real_waiting = count_minutes(trips.first()?.0 else now, now, at => @was_waiting(home, at))
+  expect reply.int_at("real_waiting_seconds") == 60 * real_waiting
+  expect reply.int_at("bins_consumed") == trips.size
+  expect reply.int_at("emptied_off_hours")
+    == all_trips.count(trip => trip.0 > day_ago and not is_working(trip.0))
+
+  steps = List.filled_by(trips.size, i => {
+    (previous, (start, end)) = (trips[max(i - 1, 0)].0, trips[i])
+    running = count_minutes(previous, start, at => is_working(at) and not @was_waiting(home, at))
+    (running, count_minutes(start, end, at => is_working(at)))
+  })
+
+  for i in 0..reply.int_at("replays.size") {
+    (waits, waiting) = stops(steps, reply.int_at("replays.{i}.bins"))
+    expect reply.int_at("replays.{i}.waits") == waits
+    expect reply.int_at("replays.{i}.waiting_seconds") == 60 * waiting
+  }
+
+  var fewest = 1
+  while stops(steps, fewest).0 > 0 { fewest += 1 }
+  in_use = reply.int_at("bins_in_use")
+  (recommended, kept_for_strays) = if not trips.is_empty() and fewest > in_use {
+    (fewest + 1, 0)
+  } else if finished >= max(10, in_use) and fewest + 1 < in_use {
+    without_strays = min(max(fewest, most + 1) + 1, in_use)
+    largest = min(max(without_strays, most_with_strays + 2), in_use)
+    (largest, largest - without_strays)
+  } else {
+    (in_use, 0)
+  }
+
+  expect reply.int_at("recommended_bins") == recommended
+  expect reply.int_at("kept_for_strays") == kept_for_strays
 }
 
 // Each of these acts on both the server and the model.
+fn Model.send_card(edit self, home: TestLoop, stage: Stage, since: Int = 0) {
+  card = @cards.size
+  expect home.add_card("bin{card}", stage.name, since).status() == 201
+  @cards.push(Card { code: "bin{card}", loop_id: home.id, stage, since })
+  if stage == :emptied {
+    @refills.push(Refill { card, is_first_fill: true, emptied_at: since })
+  } else {
+    @stays.push(Stay { card, from: since })
+  }
+}
+
 fn Model.send_scan(edit self, factory: TestFactory, scan: Scan) {
   reply = factory.scan("bin{scan.card}", scan.stage.name, scan.at)
   expect reply.text_at(if reply.status() == 409 { "code" } else { "outcome" }) == @scan(scan)
@@ -170,12 +287,7 @@ test "the server agrees with a plain model of two loops" (seed: u64) {
 
     var model = Model {}, rng = random.new(seed), sent = List<Scan>(), at = day_ago - 400
     for card in 0..6 {
-      (home, stage) = (homes[card / 4], if card % 3 == 1 { Stage.emptied } else { Stage.delivered })
-      _ = home.add_card("bin{card}", stage.name)
-      model.cards.push(Card { code: "bin{card}", loop_id: home.id, stage })
-      if stage == :emptied {
-        model.refills.push(Refill { card, is_first_fill: true, emptied_at: 0 })
-      }
+      model.send_card(homes[card / 4], if card % 3 == 1 { :emptied } else { :delivered })
     }
 
     for _ in 0..80 {
@@ -216,10 +328,7 @@ test "the server agrees with a plain model of a stoppage that leaves bins behind
     home = add_factory().add_loop()
     _ = home.set("missing_after", missing_after)
     var model = Model {}, rng = random.new(seed)
-    for card in 0..8 + rng.below(5) {
-      _ = home.add_card("bin{card}")
-      model.cards.push(Card { code: "bin{card}", loop_id: home.id, stage: :delivered })
-    }
+    for _ in 0..8 + rng.below(5) { model.send_card(home, :delivered) }
 
     // Some bins are held up, perhaps since before the period.
     held = 1 + rng.below(4)
@@ -241,6 +350,42 @@ test "the server agrees with a plain model of a stoppage that leaves bins behind
         2 => model.send_scan(home.factory, Scan { card, stage: Stage.all[1 + rng.below(2)], at })
         else => {}
       }
+    }
+
+    model.expect_replay(home)
+  })
+}
+
+test "the server agrees with a plain model of a starved loop that's given more cards" (seed: u64) {
+  set_time_limit(10m)
+  with_server(() => {
+    home = add_factory().add_loop()
+    _ = home.set("missing_after", missing_after)
+    var model = Model {}, rng = random.new(seed), at = day_ago - 100
+    for _ in 0..2 { model.send_card(home, :delivered) }
+
+    // Now and then a card joins, perhaps dated long before, and some of those never move.
+    var moving: List<Int> = [0, 1]
+    for _ in 0..60 {
+      at += [0, 1, 10, 25][rng.below(4)]
+      if rng.below(12) == 0 {
+        if rng.below(2) == 0 { moving.push(model.cards.size) }
+        model.send_card(
+          home,
+          if rng.below(3) == 0 { :emptied } else { :delivered },
+          at - rng.below(100),
+        )
+        continue
+      }
+
+      card = moving[rng.below(moving.size)]
+      stage: Stage = match model.cards[card].stage {
+        :delivered => :emptied
+        :emptied => :filled
+        :collected | :filled => :delivered
+      }
+
+      model.send_scan(home.factory, Scan { card, stage, at })
     }
 
     model.expect_replay(home)
