@@ -2,6 +2,7 @@
 // leaving out the time when it wasn't working or had no bin.
 import ./calendars
 import ./replay { Trip }
+import ./stops { later }
 import ./working_time { WorkingClock }
 
 // The bins that came to the line, leaving out the present stay of each missing card.
@@ -40,19 +41,126 @@ pub fn measure(
 
 // All of the times are working times, and both lists are in order.
 fn without_waiting(trips: [Trip], arrivals: [Moment], at_line: Size, now: Moment) -> Demand {
+  claim result.trips.size == trips.size
+
+  // Replaying the bins that the line really had waits exactly as long as it really did.
+  spec is_whole = is_whole_loop(trips, arrivals, at_line, now)
+  claim if is_whole and at_line >= 1 {
+    stops.replayed(result.trips, at_line).waiting == result.real_waiting
+  }
+
   // Each bin that was there at first, or has arrived since, has been emptied or is still there.
   at_first = trips.size + at_line - arrivals.size
 
   var moved = List<Trip>(), waited = 0s
   for index, trip in trips {
+    invariant moved.size == index
+    invariant if is_whole and at_line >= 1 {
+      stops.replayed(moved, at_line).waiting == waited
+        and (every at: Int {
+          later(stops.replayed(moved, at_line).returns, at) == still_away(trips[..index], at)
+        })
+        and (if index < trips.size {
+          0s <= waited <= trips[index].emptied_at - trips[0].emptied_at
+        })
+    }
+
+    spec earlier = moved
+    spec waited_before = waited
     moved.push(Trip { emptied_at: trip.emptied_at - waited, back_at: trip.back_at - waited })
 
     // Only an emptying can leave the line without a bin, and the next arrival ends that wait.
-    if index + 1 < at_first { continue }
-    ready_at = arrivals.get(index + 1 - at_first) else now
-    until = min(min(ready_at, now), trips.get(index + 1)?.emptied_at else now)
-    if until > trip.emptied_at { waited += until - trip.emptied_at }
+    if index + 1 >= at_first {
+      ready_at = arrivals.get(index + 1 - at_first) else now
+      until = min(min(ready_at, now), trips.get(index + 1)?.emptied_at else now)
+      if until > trip.emptied_at { waited += until - trip.emptied_at }
+    }
+
+    prove if is_whole and at_line >= 1 {
+      stops.replayed(moved, at_line).waiting == waited and every at: Int {
+        later(stops.replayed(moved, at_line).returns, at) == still_away(trips[..index + 1], at)
+      }
+    } by {
+      stops.one_more(moved, at_line, index)
+      prove moved[..index] == earlier and moved[..index + 1] == moved
+      prove moved[index].back_at + waited_before == trip.back_at
+      prove moved[index].emptied_at.micros() + waited_before.micros() == trip.emptied_at.micros()
+      prove every at: Int {
+        later(stops.replayed(moved, at_line).returns, at) == still_away(trips[..index + 1], at)
+      }
+
+      spec ended = trip.emptied_at.micros() + waited.micros() - waited_before.micros()
+      spec replay_ended =
+        moved[index].emptied_at.micros() + stops.replayed(moved, at_line).waiting.micros()
+      ends_at_next_arrival(trips, arrivals, at_line, now, index, ended)
+      ends_at_next_arrival(trips, arrivals, at_line, now, index, replay_ended)
+    }
   }
 
   Demand { trips: moved, real_waiting: waited }
+}
+
+// ## Why the bins that the line really had wait as long in the replay
+
+spec fn still_away(trips: [Trip], at: Int) -> Int {
+  trips.count(trip => trip.back_at.micros() > at)
+}
+
+// The line had `bins` bins before its first trip, and they're all back.
+spec fn is_whole_loop(trips: [Trip], arrivals: [Moment], bins: Int, now: Moment) -> Bool {
+  arrivals.is_sorted()
+    and (every i in 1..trips.size { trips[i - 1].emptied_at <= trips[i].emptied_at })
+    and (every trip in trips { trip.back_at <= now })
+    // A bin that's emptied was at the line.
+    and (every i, trip in trips { still_away(trips[..i], trip.emptied_at.micros()) < bins })
+    // From the first trip on, the only bins that arrive are those that come back.
+    and every at: Int {
+      if trips.size > 0 and at >= trips[0].emptied_at.micros() {
+        later(arrivals, at) == still_away(trips, at)
+      }
+    }
+}
+
+// From one emptying until the next, all of the bins are away exactly until the next arrival.
+proof fn ends_at_next_arrival(
+  trips: [Trip],
+  arrivals: [Moment],
+  bins: Int,
+  now: Moment,
+  index: Int,
+  at: Int,
+) {
+  require is_whole_loop(trips, arrivals, bins, now), bins >= 1, 0 <= index < trips.size
+  require at >= trips[index].emptied_at.micros()
+
+  spec next = index + 1 - (trips.size + bins - arrivals.size)
+  spec until = min(now, trips.get(index + 1)?.emptied_at else now)
+  claim (still_away(trips[..index + 1], at) >= bins)
+    == (next >= 0 and at < arrivals[next].micros() and at < until.micros())
+
+  done = trips[..index + 1]
+  rest = trips[index + 1..]
+  if at < until.micros() {
+    prove trips[0].emptied_at <= trips[index].emptied_at
+    prove every trip in rest { trip.emptied_at.micros() > at }
+    prove still_away(rest, at) == rest.size
+    prove still_away(trips, at) == still_away(done, at) + rest.size
+    rank(arrivals, next, at)
+  } else if at >= now.micros() {
+    prove still_away(done, at) == 0
+  } else {
+    prove still_away(done, at) <= still_away(done, trips[index + 1].emptied_at.micros())
+  }
+}
+
+proof fn rank(times: [Moment], i: Int, at: Int) {
+  require times.is_sorted()
+  claim if 0 <= i < times.size {
+    (times[i].micros() > at) == (later(times, at) >= times.size - i)
+  }
+
+  if times.size > 0 {
+    rank(times[..times.size - 1], i, at)
+    rank(times[..times.size - 1], times.size - 2, at)
+  }
 }

@@ -216,6 +216,24 @@ fn Recommendation.new(
   }
 }
 
+// No calendar, however wrong, leads to a reduction below what would be recommended without it.
+pub proof fn no_calendar_reduces_further(
+  parts_loop: Loop,
+  held: Stock,
+  history: [Consumed],
+  working: Working,
+  start: Moment,
+  now: Moment,
+) {
+  claim if Recommendation.new(
+    parts_loop, held, history, working, start, now, none,
+  ) returns by_calendar
+      and Recommendation.new(parts_loop, held, history, none, start, now, none) returns without
+      and by_calendar.action == :reduce {
+    without.action == :reduce and by_calendar.recommended_bins >= without.recommended_bins
+  }
+}
+
 fn load_history(member: Member, edit tx: Tx, parts_loop: Loop, start: Moment) -> List<Consumed> {
   lost = missing.missing_cards(member).where("loop_id = {parts_loop.id}")
   tx.all<Consumed>("""

@@ -40,10 +40,12 @@ pub data Run is Json { bins: Bins, waits: Size, waiting_seconds: Seconds }
 pub fn Replay.run(self, bins: Bins) -> Run {
   claim result.bins == bins
   claim (result.waits == 0) == never_waits(@trips, bins)
+  claim result.waiting_seconds == @waiting_in_first(@trips.size, bins)
 
   var waits: Size = 0, waiting = 0s
   for index, emptied_at in @emptyings {
     invariant (waits == 0) == every i in 0..index { is_supplied(@emptyings, @returns, bins, i) }
+    invariant waiting == @waiting_in_first(index, bins)
 
     // Once the line has used the bins that it began with, it uses them as they return.
     if index + 1 < bins { continue }
@@ -73,6 +75,25 @@ pub fn Replay.fewest_bins(self) -> Bins {
   }
 
   enough
+}
+
+pub proof fn more_bins_never_wait_longer(replay: Replay, fewer: Bins, more: Bins) {
+  require fewer <= more
+  claim replay.run(more).waiting_seconds <= replay.run(fewer).waiting_seconds
+
+  prove every count in 0..=replay.trips.size {
+    replay.waiting_in_first(count, more) <= replay.waiting_in_first(count, fewer)
+  }
+}
+
+// How long the line waits after its first `count` emptyings.
+spec fn Replay.waiting_in_first(self, count: Int, bins: Bins) -> Duration {
+  claim result >= 0s
+
+  if count < bins or count > @trips.size { return 0s }
+  ready_at = @returns[count - bins]
+  until = min(ready_at, @emptyings.get(count) else ready_at)
+  @waiting_in_first(count - 1, bins) + max(until - @emptyings[count - 1], 0s)
 }
 
 // ## Why it's enough to look at each emptying
