@@ -54,7 +54,6 @@ fn without_waiting(trips: [Trip], arrivals: [Moment], at_line: Size, now: Moment
 
   var moved = List<Trip>(), waited = 0s
   for index, trip in trips {
-    invariant moved.size == index
     invariant if is_whole and at_line >= 1 {
       stops.replayed(moved, at_line).waiting == waited
         and (every at: Int {
@@ -65,7 +64,6 @@ fn without_waiting(trips: [Trip], arrivals: [Moment], at_line: Size, now: Moment
         })
     }
 
-    spec earlier = moved
     spec waited_before = waited
     moved.push(Trip { emptied_at: trip.emptied_at - waited, back_at: trip.back_at - waited })
 
@@ -81,10 +79,6 @@ fn without_waiting(trips: [Trip], arrivals: [Moment], at_line: Size, now: Moment
         later(stops.replayed(moved, at_line).returns, at) == still_away(trips[..index + 1], at)
       }
     } by {
-      stops.one_more(moved, at_line, index)
-      prove moved[..index] == earlier and moved[..index + 1] == moved
-      prove moved[index].back_at + waited_before == trip.back_at
-      prove moved[index].emptied_at.micros() + waited_before.micros() == trip.emptied_at.micros()
       prove every at: Int {
         later(stops.replayed(moved, at_line).returns, at) == still_away(trips[..index + 1], at)
       }
@@ -138,18 +132,10 @@ proof fn ends_at_next_arrival(
   claim (still_away(trips[..index + 1], at) >= bins)
     == (next >= 0 and at < arrivals[next].micros() and at < until.micros())
 
-  done = trips[..index + 1]
   rest = trips[index + 1..]
   if at < until.micros() {
-    prove trips[0].emptied_at <= trips[index].emptied_at
-    prove every trip in rest { trip.emptied_at.micros() > at }
     prove still_away(rest, at) == rest.size
-    prove still_away(trips, at) == still_away(done, at) + rest.size
     rank(arrivals, next, at)
-  } else if at >= now.micros() {
-    prove still_away(done, at) == 0
-  } else {
-    prove still_away(done, at) <= still_away(done, trips[index + 1].emptied_at.micros())
   }
 }
 

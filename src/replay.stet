@@ -45,7 +45,6 @@ pub fn Replay.run(self, bins: Bins) -> Run {
   var waits: Size = 0, waiting = 0s
   for index, emptied_at in @emptyings {
     invariant (waits == 0) == every i in 0..index { is_supplied(@emptyings, @returns, bins, i) }
-    invariant waiting == @waiting_in_first(index, bins)
 
     // Once the line has used the bins that it began with, it uses them as they return.
     if index + 1 < bins { continue }

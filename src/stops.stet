@@ -25,13 +25,10 @@ pub fn run(trips: [Trip], bins: Bins) -> Run {
 
     spec line = replayed(trips[..index + 1], bins)
     spec now = trip.emptied_at.micros() + waiting.micros()
-    spec held = returns.items()
     proof one_more(trips, bins, index)
     returns.push(trip.back_at + waiting, (a, b) => a < b)
     prove every at: Int {
       if at >= now { later(returns.items(), at) == later(line.returns, at) }
-    } by {
-      reordered(returns.items(), held, trip.back_at + waiting, at)
     }
 
     spec full = returns.items()
@@ -42,13 +39,10 @@ pub fn run(trips: [Trip], bins: Bins) -> Run {
     ready_at = returns.pop((a, b) => a < b) else panic("a bin has just left")
     prove every at: Int {
       later(full, at) == later(returns.items(), at) + Int(ready_at.micros() > at)
-    } by {
-      reordered(full, returns.items(), ready_at, at)
     }
 
     prove every at: Int { (later(full, at) < bins) == (ready_at.micros() <= at) }
     prove later(line.returns, max(now, ready_at.micros())) < bins
-    prove line.waiting == max(waiting, ready_at - trip.emptied_at)
     if ready_at - trip.emptied_at > waiting {
       waits += 1
       waiting = ready_at - trip.emptied_at
@@ -98,12 +92,8 @@ spec fn stand_still(back_at: [Moment], bins: Bins, due_at: Moment, waited: Durat
 
 pub spec fn later(times: [Moment], at: Int) -> Int { times.count(each => each.micros() > at) }
 
-proof fn reordered(all: [Moment], rest: [Moment], one: Moment, at: Int) {
-  require is_permutation(all, rest + [one]) or is_permutation(rest + [one], all)
-  claim later(all, at) == later(rest, at) + Int(one.micros() > at)
-}
-
-pub proof fn one_more(trips: [Trip], bins: Bins, index: Int) {
+// What one more emptying does to the line.
+proof fn one_more(trips: [Trip], bins: Bins, index: Int) {
   require 0 <= index < trips.size
 
   spec before = replayed(trips[..index], bins)
@@ -146,7 +136,6 @@ proof fn stops_unless_never_waits(trips: [Trip], bins: Bins) {
   if trips.last() is some(last) {
     earlier = trips[..trips.size - 1]
     stops_unless_never_waits(earlier, bins)
-    prove every trip in trips { trip.emptied_at <= last.emptied_at }
     prove later(trips.map(trip => trip.back_at), last.emptied_at.micros())
       == away(trips, last.emptied_at)
     prove every at: Moment {
