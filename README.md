@@ -36,7 +36,9 @@ The rest are under `/factories/:factory`, where a GET shows the factory. A suppl
 
 | For engineers | Input |
 |-|-|
-| `POST /loops`, `PATCH /loops/:id` | `part`, `station`, `parts_per_bin`, [`supplier_id`, `missing_after` = 3, `batch_seconds` = 300, `spare_bins` = 1] |
+| `POST /calendars`, `PATCH /calendars/:id` | `name`, a `time_zone` such as `Europe/Berlin`, 1 to 50 `shifts`, [up to 1,000 `closed` dates] |
+| `GET /calendars`, `GET /calendars/:id` | |
+| `POST /loops`, `PATCH /loops/:id` | `part`, `station`, `parts_per_bin`, [`supplier_id`, `calendar_id`, `missing_after` = 3, `batch_seconds` = 300, `spare_bins` = 1] |
 | `POST /loops/:id/cards` | `code`, `stage` (`delivered`, or `emptied` to order its first fill), [`since` = now] |
 | `POST /cards/:code/retire` | None. It cancels the refill, or is 409 `not_empty` |
 | `GET /loops/:id/recommendation` | [`days` = 30, and another number of `bins` to replay] |
@@ -71,6 +73,12 @@ The 409 is `out_of_order`, and asks for the missed step to be scanned first. The
 
 **Strays.** A bin is stray if its card is missing, or had been overtaken when it was retired. The replay gives its undelivered trip the median time, so that a loss isn't taken for slow supply. That can hide a stoppage, so a reduction is checked against a second count, in which a stray is away until it was first overtaken, or for the median time if that's longer. The advice is `reduce` to the fewest bins that never wait in that count plus `spare_bins`, if that's below `bins_in_use`, and otherwise `keep`. `kept_for_strays` is how many more bins are recommended than without this check. The check never asks for an increase, and doesn't change the waits in `replays`.
 
+**Calendars.** A shift is like `{"days": ["mon", "tue"], "from": "06:00", "to": "22:00"}`, and a closed date like `2026-12-25`. `from` is before `to`, which may be `24:00`, so a night shift is written as two. Shifts may overlap. A moment is working time if the local clock then shows a time in one of that day's shifts, including `from` but not `to`, and the local date isn't closed. A loop's `calendar_id` changes only its recommendation, and `null` clears it.
+
+**Real waiting.** A bin is at the line from its delivery, or its joining as `delivered`, until it's next emptied. A missing card's present stay doesn't count. Where old data lacks when a card joined, it was there from the period's start. With a calendar, a recommendation has `real_waiting_seconds`, which is the working time with no bin at the line, from the start of the first replayed trip until now. It also has `emptied_off_hours`, which is how many bins were emptied in the period but outside working time. If that's large, the calendar is wrong.
+
+**The replay by a calendar.** A line that waits uses parts more slowly, so this replay leaves the real waiting out. It takes the same trips, in their real order, with the shorter by the wall clock first in a tie. From one emptying to the next, the line runs for the working time between them, less the real waiting. Each bin is away for its own trip's working time. When an emptying leaves all of the bins away, the line stops until one is back, which puts off every later emptying. `waits` counts those stops, and `waiting_seconds` adds them up. The advice comes from this replay, but a reduction is checked against both counts by the wall clock too. It goes to the largest of the three numbers, with spares, or becomes `keep` if that isn't below `bins_in_use`. `kept_for_strays` is still the difference that the second count alone makes.
+
 NOTES.md has the finer rules.
 
 ## Limits
@@ -79,8 +87,13 @@ NOTES.md has the finer rules.
 - **Empty means empty by the last scan.** So a `collected` card may be retired, even if the supplier has filled its bin without a scan.
 - **A full bin that's lost can't be retired.** Leave its card missing, and add another. Don't scan it on, which distorts the replay.
 - **Empties that are held back count as away** until they're retired, if nothing overtakes them first. So retire each card as its bin is emptied.
-- **The line is taken to use its oldest bin first,** and to wait whenever it has no full bin, even at night.
-- **A supplier can tell from its own ids** how many loops, accounts and factories were set up earlier.
+- **The line is taken to use its oldest bin first,** and to wait whenever it has no full bin. Without a calendar, that's even at night, and a starved loop may need several increases.
+- **A calendar applies to the whole period as it stands now.** After changing its shifts, ask only for the `days` since then.
+- **Deliveries that are scanned late look like waiting,** and raise the advice.
+- **A stray that was overtaken before a stoppage can hide part of it.**
+- **A period with too many trips is 507.** A million in one loop are answered, and about 1.5 million aren't, so ask for fewer `days`.
+- **Time zones are built into the program.** If a country changes its clocks' rules, build it again with a newer Stet.
+- **A supplier can tell from its own ids** how many loops, accounts and factories were set up earlier, and from its loops' `calendar_id` how many calendars.
 - **Nothing limits how many requests an account sends.**
 
 ## What's proved, checked and tested
@@ -100,9 +113,15 @@ The proofs can't see which rows a SQL statement reads or writes, so each stops t
 - But a stray bin's undelivered trip takes just the median time in the replay. In the second count, it lasts until its recorded first overtaking, if that's later.
 - A replay reports no waits exactly when a bin is at the line at every moment.
 - All of `replays` comes from one replay, and agrees with `action` and `recommended_bins`. A change is shown with its own replay, and no replay with the recommended bins or more has a wait.
-- Even without its spare bins, a reduction would never have left the line waiting, in the replay or in the second count. It keeps more bins than were away at any one time in the period, counting each stray until its recorded first overtaking, and more than are expected now, apart from strays.
-- A reduction is recommended whenever both counts have a bin too many and there are enough trips to show it, and an increase whenever bins were consumed and those in use would have left the line waiting in the replay.
+- Even without its spare bins, a reduction would never have left the line waiting, in the replay or in either count by the wall clock. It keeps more bins than were away at any one time in the period, counting each stray until its recorded first overtaking, and more than are expected now, apart from strays.
+- A reduction is recommended whenever the replay and both counts have a bin too many and there are enough trips to show it, and an increase whenever bins were consumed and those in use would have left the line waiting in the replay.
 - The second count changes nothing but a reduction, which it can only make smaller or turn into `keep`. `kept_for_strays` is the difference in bins.
+- A replay with more bins never waits longer, with or without a calendar.
+- No calendar, however wrong, leads to a reduction below what would be recommended without it.
+
+**Proved of the replay by a calendar,** once the times have been turned into working time, which is only tested:
+- After each emptying, the line stops for exactly as long as all of the bins are away. `waits` and `waiting_seconds` are the number and the sum of those stops.
+- If the line had all of its bins before the first trip, no others arrived and all are back by now, replaying that many waits exactly `real_waiting_seconds`. For any other loop, the real waiting and the time between emptyings are only tested.
 
 **Checked by the database at each write:**
 - A card has exactly one stage. It only moves on in its trip, or from `delivered` to a later `emptied`, and its `since` never goes back.
@@ -112,6 +131,7 @@ The proofs can't see which rows a SQL statement reads or writes, so each stops t
 
 **Only tested:**
 - Which requests are refused, and which scans move a card on in its trip.
-- Loading and saving, including which refills are loaded for a replay, which cards are missing or stray, and when each was first overtaken. src/model.tests compares those with a plain model.
+- Loading and saving, including which refills are loaded for a replay, which cards are missing or stray, when each was first overtaken, and when bins came to the line. src/model.tests compares those with a plain model.
 - Who may reach what. src/suppliers.tests expects a supplier to get the same replies on every route, with and without another loop's cards, scans and refills. It doesn't compare how long they take, and the id of a supplier's own loop does tell how many were set up before it.
-- Trip times, how often and how long the line waits, scans that race or meet a crash, and reports on a year of half a million trips.
+- Working time, including across changes of the clocks, the order in which bins are replayed, and `emptied_off_hours`.
+- Trip times, how often and how long the line waits without a calendar, scans that race or meet a crash, and reports on a year of half a million trips.
