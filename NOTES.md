@@ -1,5 +1,8 @@
 # Notes
 
+## Open questions
+- **What should a reduction do when too few bins are empty?** The ticket has it retire as many cards as it takes, but SPEC.md retires a card only when its bin is empty (rule 3), and that rule is kept. So it takes the `emptied` and `collected` cards and stops. The reply is still 200, with `bins_in_use` above the number asked for, and the engineer sends it again as more bins are emptied. It could instead refuse the whole call, or remember the number and retire cards as they're emptied.
+
 ## Rules that must always hold
 1. Every active card is in exactly one stage.
 2. A repeated scan that isn't dated after its bin's delivery never orders a second refill, however late it arrives. A scan that's in a card's list never moves that card or orders a refill when it's sent again, whatever came in between.
@@ -10,6 +13,8 @@
 7. If all of a loop's bins were at the line before its first trip, none is missing or retired, and all are back by now, replaying that many by its calendar waits exactly `real_waiting_seconds`.
 8. A replay with more bins never waits longer.
 9. No calendar, however wrong, leads to a reduction below what would be recommended without it.
+10. Carrying out a reduction never takes a loop below the number asked for, even if it's sent twice, or by two engineers at once.
+11. The cards in a reduction's `retired`, and their refills, are all that it changes.
 
 ## Other rules
 - A time more than a minute ahead of the server's clock is refused, as is one before year 0 in UTC. A scanner whose clock is behind has its scans taken as stale, if that dates them before the card's last move.
@@ -32,3 +37,4 @@
 - Trips that began before the period are all replayed from its start, so by a calendar the one that ends first goes first. None of them counts in `emptied_off_hours`.
 - A scan that's dated ahead of the server's clock is replayed at its own time, but real waiting ends now.
 - A card from before joinings were recorded still has the time of its own, if it joined as `delivered` and hadn't moved by then.
+- A reduction that's retried under the same `Idempotency-Key` gets its first reply, and retires nothing more. Sending it again to take more cards needs a new key, or none.
