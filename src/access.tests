@@ -31,6 +31,8 @@ fn set_up_factory(name: Str) -> Customer {
   _ = factory.get("cards/{name}-full")
   _ = bolts.add_card("{name}-retired", "emptied")
   _ = factory.retire("{name}-retired")
+  _ = bolts.add_card("{name}-extra", "emptied", 1)
+  _ = bolts.reduce(2)
 
   engineers_only = "POST PATCH /factories/:factory/* except /factories/:factory/cards/:code/scans /factories/:factory/cards/:code/found"
   reports = "GET /factories/:factory/recommendations /factories/:factory/loops/:id/recommendation"

@@ -85,7 +85,7 @@ pub fn find(member: Member, edit tx: Tx, code: Code) -> Card {
 }
 
 // The bin's refill is canceled with it. Retiring a card again changes nothing.
-fn retire(engineer: Engineer, edit tx: Tx, code: Code) -> Card {
+pub fn retire(engineer: Engineer, edit tx: Tx, code: Code) -> Card {
   // If it succeeds, the card was already retired, or has now been saved as that.
   claim if succeeds {
     result.state.value.is_retired and (find returned result or save returned result)

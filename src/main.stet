@@ -18,6 +18,7 @@ import ./kanban
 import ./loops
 import ./missing
 import ./recommendations
+import ./reductions
 import ./refills
 import ./scans
 import ./stock
@@ -65,6 +66,7 @@ fn add_routes(edit router: http.Router<Text>) {
   calendars.add_routes(edit router)
   loops.add_routes(edit router)
   cards.add_routes(edit router)
+  reductions.add_routes(edit router)
   refills.add_routes(edit router)
   scans.add_routes(edit router)
   missing.add_routes(edit router)

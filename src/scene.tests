@@ -119,6 +119,18 @@ pub fn TestFactory.retire(self, code: Str) -> Reply {
   @engineer.post("{@path}/cards/{code}/retire", "")
 }
 
+pub fn TestLoop.reduce_as(self, client: TestClient, bins: Int) -> Reply {
+  client.post("{@path}/reduce", json.object().put("bins", bins).finish())
+}
+
+pub fn TestLoop.reduce(self, bins: Int) -> Reply { @reduce_as(@factory.engineer, bins) }
+
+// Returns a reduction's `retired` and `bins_in_use`.
+pub fn reduced(reply: Reply) -> (List<Text>, Int) {
+  expect reply.status() == 200
+  (json.decode<List<Text>>(reply.json_at("retired")), reply.int_at("bins_in_use"))
+}
+
 // Takes a bin from the line and back again, with no scan as it's filled.
 pub fn TestFactory.trip(self, code: Str, start: Int, minutes: Int) {
   expect @scan(code, "emptied", start).text_at("outcome") == "ordered"

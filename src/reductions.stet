@@ -1,0 +1,65 @@
+// An engineer carries out a reduction in one call, which chooses the cards and retires them.
+import error
+import json { Json }
+import server/db { Tx }
+import server/http
+import server/row_ids
+import server/verbs { Verbs }
+import ./access { Engineer, Member }
+import ./cards { Card }
+import ./loops { Loop }
+import ./missing
+import ./replay { Bins }
+
+pub fn add_routes(edit router: http.Router<Text>) {
+  router.change("POST /factories/:factory/loops/:id/reduce", reduce)
+}
+
+data Target is Json { bins: Bins }
+data Reduced is Json { retired: List<Text>, bins_in_use: Size }
+
+// Cards are never deleted, so a retry may always be shown their codes.
+Reduced is row_ids.Searchable { skip retired }
+
+// A factory's writes take turns, so nothing can come between counting the bins and retiring them.
+fn reduce(engineer: Engineer, edit tx: Tx, id: Int, body: http.Later<Target>) -> Reduced {
+  bins = read_bins(body)
+  parts_loop = loops.find(engineer.member, edit tx, id)
+  in_use = load_in_use(engineer.member, edit tx, parts_loop)
+  taken = choose(in_use, bins)
+  for card in taken { _ = cards.retire(engineer, edit tx, card.code) }
+  Reduced { retired: taken.map(card => card.code), bins_in_use: in_use.size - taken.size }
+}
+
+// A body that's empty, or isn't an object, has no `bins` either, so its 400 names that field too.
+fn read_bins(body: http.Later<Target>) -> Bins {
+  target = body.read() catch e {
+    fail if e.status == 400 and error.field_of(e) == "" { error.with_field(e, "bins") } else { e }
+  }
+
+  target.bins
+}
+
+fn load_in_use(member: Member, edit tx: Tx, parts_loop: Loop) -> List<Card> {
+  lost = missing.missing_cards(member).where("loop_id = {parts_loop.id}")
+  tx.all<Card>("""
+    select * from {access.cards(member)}
+    where loop_id = {parts_loop.id} and not is_retired and id not in (select id from {lost})
+    """)
+}
+
+// Returns the cards to retire, starting with those that the supplier has done least for. Only an
+// empty bin's card can be retired, so there may be too few to get down to `bins`.
+fn choose(in_use: [Card], bins: Bins) -> List<Card> {
+  if in_use.size <= bins { return [] }
+
+  // They're sorted here, since the database's order of codes depends on its locale.
+  var empties = in_use.filter(card => card.state.value.stage.is_empty)
+  empties.sort_by(card => {
+    state = card.state.value
+    (Int(state.stage), -state.since.micros(), card.code[..])
+  })
+
+  empties.truncate(in_use.size - bins)
+  empties
+}

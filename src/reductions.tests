@@ -1,0 +1,163 @@
+import keys { KeyChecks }
+import tasks
+import server/scenarios
+import ./scene { TestLoop, add_account, add_factory, reduced, test_keys, with_server }
+
+with scenarios, Keys, KeyChecks = test_keys()
+
+const now = 7 * 24 * 60  // The scene begins at 09:00.
+
+fn yesterday(hour: Int, minute: Int = 0) -> Int { now + (hour - 24 - 9) * 60 + minute }
+
+fn loop_of(codes: Str) -> TestLoop {
+  bolts = add_factory().add_loop()
+  for code in codes.words() { _ = bolts.add_card(code, since: yesterday(6)) }
+  bolts
+}
+
+fn half_empty_loop() -> TestLoop {
+  bolts = loop_of("A B C D E F")
+  for i, code in ["A", "B", "C"] { _ = bolts.factory.scan(code, "emptied", yesterday(7 + i)) }
+  bolts
+}
+
+test "a reduction retires the bins that were emptied last, and no more when it's sent again" {
+  with_server(() => {
+    bolts = half_empty_loop()
+    expect bolts.reduce(4).body == `{"retired":["C","B"],"bins_in_use":4}`
+    expect bolts.factory.refilled("status=canceled") == ["B", "C"]
+    expect bolts.factory.refilled("status=open") == ["A"]
+
+    stock = bolts.factory.get("loops/{bolts.id}/stock")
+    expect ["bins", "emptied.bins", "delivered.bins"].map(at => stock.int_at(at)) == [4, 1, 3]
+    for bins in [4, 9, Int.max_value()] { expect reduced(bolts.reduce(bins)) == ([], 4) }
+  })
+}
+
+test "a reduction takes emptied bins before collected ones, whose scans are then refused" {
+  with_server(() => {
+    bolts = half_empty_loop()
+    _ = bolts.factory.scan("B", "collected", yesterday(9, 30))
+    _ = bolts.factory.scan("A", "collected", yesterday(9, 31))
+    expect reduced(bolts.reduce(4)) == (["C", "A"], 4)
+
+    refused = bolts.factory.scan("A", "filled", yesterday(10))
+    expect refused.status() == 409 and refused.text_at("code") == "retired"
+    expect bolts.factory.scan("B", "filled", yesterday(10)).text_at("outcome") == "moved"
+  })
+}
+
+test "a reduction breaks a tie by code, in ASCII order" {
+  with_server(() => {
+    bolts = loop_of("a1 B2 B10 D")
+    for code in ["a1", "B2", "B10"] { _ = bolts.factory.scan(code, "emptied", yesterday(7)) }
+    expect reduced(bolts.reduce(2)) == (["B10", "B2"], 2)
+  })
+}
+
+test "a reduction neither counts nor takes a missing card" {
+  with_server(() => {
+    bolts = loop_of("A B C D E")
+    _ = bolts.set("missing_after", 1)
+    _ = bolts.factory.scan("A", "emptied", yesterday(7))
+    _ = bolts.factory.scan("B", "emptied", yesterday(8))
+    _ = bolts.factory.scan("B", "collected", yesterday(8, 30))
+    expect reduced(bolts.reduce(4)) == ([], 4)
+    expect reduced(bolts.reduce(3)) == (["B"], 3)
+    expect scene.column(bolts.factory.get("missing"), "code") == ["A"]
+    expect bolts.factory.refilled("status=open") == ["A"]
+  })
+}
+
+test "a reduction leaves full bins alone, and goes on if it's sent again once they're emptied" {
+  with_server(() => {
+    bolts = half_empty_loop()
+    _ = bolts.factory.scan("A", "filled", yesterday(10))
+    _ = bolts.factory.scan("B", "collected", yesterday(10))
+    expect reduced(bolts.reduce(2)) == (["C", "B"], 4)
+    expect reduced(bolts.reduce(2)) == ([], 4)
+    expect bolts.factory.refilled("status=open") == ["A"]
+
+    for i, code in ["D", "E", "F"] { _ = bolts.factory.scan(code, "emptied", yesterday(11 + i)) }
+    expect reduced(bolts.reduce(2)) == (["F", "E"], 2)
+  })
+}
+
+fn advice_for(bolts: TestLoop) -> Text {
+  reply = bolts.factory.get("loops/{bolts.id}/recommendation")
+  "{reply.text_at("action")} {reply.int_at("bins_in_use")} to {reply.int_at("recommended_bins")}"
+}
+
+test "once the recommended reduction is carried out, the advice is to keep the rest" {
+  with_server(() => {
+    codes = ["A", "B", "C", "D", "E", "F", "G", "H"]
+    bolts = loop_of(codes.join(" "))
+    for i in 0..15 {
+      at = yesterday(7 + i)
+      if i >= 3 {
+        for stage in ["filled", "delivered"] {
+          _ = bolts.factory.scan(codes[(i - 3) % 8], stage, at)
+        }
+      }
+
+      if i < 12 { _ = bolts.factory.scan(codes[i % 8], "emptied", at) }
+    }
+
+    for i, code in ["E", "F", "G"] { _ = bolts.factory.scan(code, "emptied", now - 3 + i) }
+    expect advice_for(bolts) == "reduce 8 to 5"
+    expect reduced(bolts.reduce(5)) == (["G", "F", "E"], 5)
+    expect advice_for(bolts) == "keep 5 to 5"
+    expect bolts.factory.get("loops/{bolts.id}/recommendation").int_at("bins_consumed") == 15
+  })
+}
+
+test "when two engineers send ten reductions at once, one of them retires the cards" {
+  with_server(() => {
+    bolts = half_empty_loop()
+    factory = bolts.factory
+    _ = factory.add_loop("nuts").add_card("N", since: yesterday(6))
+    _ = factory.scan("N", "emptied", yesterday(9, 30))
+    other_card = factory.get("cards/N").body
+
+    engineers = [factory.engineer, add_account(factory.id, "Bo", "engineer").1]
+    replies = tasks.map_index(10, i => reduced(bolts.reduce_as(engineers[i % 2], 4)))
+    expect replies.count(reply => reply == (["C", "B"], 4)) == 1
+    expect replies.count(reply => reply == ([], 4)) == 9
+    expect factory.get("cards/N").body == other_card
+    expect factory.refilled("status=open") == ["A", "N"]
+  })
+}
+
+test "a reduction takes a loop of 1,000 cards down to one" {
+  set_time_limit(5m)
+  with_server(() => {
+    bolts = add_factory().add_loop()
+    codes = List.filled_by(1000, i => "K{i.zero_pad(3)}")
+    for code in codes { _ = bolts.add_card(code, "emptied", yesterday(6)) }
+    expect reduced(bolts.reduce(1)) == (copy codes[..999], 1)
+    expect bolts.factory.refilled("status=open") == ["K999"]
+  })
+}
+
+test "a reduction that's refused changes no card" {
+  with_server(() => {
+    bolts = half_empty_loop()
+    (north, south) = (bolts.factory, add_factory("South"))
+    before = north.get("cards").body
+    bodies = ["0", "-1", "2.5", "null", `"4"`, "true", "[4]"].map(bins => "\{\"bins\":{bins}}")
+    for body in bodies + ["\{}", "", "4"] {
+      reply = north.engineer.post("{bolts.path}/reduce", body)
+      expect reply.status() == 400 and reply.text_at("field") == "bins"
+    }
+
+    for client in [north.operator, north.supplier] {
+      expect bolts.reduce_as(client, 4).status() == 403
+    }
+
+    theirs = south.engineer.post("{south.path}/loops/{bolts.id}/reduce", `{"bins":4}`)
+    unknown = south.engineer.post("{south.path}/loops/999/reduce", `{"bins":4}`)
+    expect theirs.status() == 404 and unknown.status() == 404 and theirs.body == unknown.body
+    expect bolts.reduce_as(south.engineer, 4).status() == 404
+    expect north.get("cards").body == before
+  })
+}
