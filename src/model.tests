@@ -38,6 +38,15 @@ const missing_after = 2
 fn Card.is_missing(self) -> Bool { not @is_retired and @overtaken >= missing_after }
 fn Card.is_in_use(self) -> Bool { not @is_retired and not @is_missing() }
 
+fn Card.is_taken_before(self, other: Card) -> Bool {
+  if @stage != other.stage { return @stage == :emptied }
+  if @since != other.since { @since > other.since } else { @code < other.code }
+}
+
+fn Model.bins_in_use(self, home: TestLoop) -> Int {
+  @cards.count(card => card.loop_id == home.id and card.is_in_use())
+}
+
 const outcomes: List<List<Text>> = [
   ["repeated", "moved", "moved", "out_of_order"],
   ["repeated", "repeated", "moved", "moved"],
@@ -90,6 +99,12 @@ fn Model.status(self, refill: Refill) -> Text {
   if @cards[refill.card].is_retired { "canceled" } else { "open" }
 }
 
+fn Model.expect_refills(self, factory: TestFactory) {
+  refills = factory.get("refills")
+  expect column(refills, "card_code") == @refills.map(refill => "bin{refill.card}")
+  expect column(refills, "status") == @refills.map(refill => @status(refill))
+}
+
 fn Model.expect_stock(self, home: TestLoop) {
   stock = home.factory.engineer.get("{home.path}/stock")
   for stage in Stage.all {
@@ -128,7 +143,7 @@ fn Model.expect_replay(self, home: TestLoop) {
 
   away = away_each_minute(trips)
   reply = home.factory.engineer.get("{home.path}/recommendation?days=1&bins=1")
-  in_use = @cards.count(card => card.loop_id == home.id and card.is_in_use())
+  in_use = @bins_in_use(home)
   expect reply.int_at("bins_in_use") == in_use
   expect reply.int_at("bins_consumed") == trips.count(trip => trip.1 > day_ago)
   expect reply.int_at("finished_trips") == times.size
@@ -273,6 +288,25 @@ fn Model.send_retire(edit self, factory: TestFactory, card: Int) {
   @cards[card].is_retired = is_empty
 }
 
+fn Model.send_reduce(edit self, home: TestLoop, bins: Int) {
+  var retired = List<Text>()
+  while @bins_in_use(home) > bins {
+    var best: Int? = none
+    for i, card in @cards {
+      if card.loop_id != home.id or not card.is_in_use() { continue }
+      if card.stage is :filled | :delivered { continue }
+      if best is some(other) and @cards[other].is_taken_before(card) { continue }
+      best = i
+    }
+
+    next = best else break
+    @cards[next].is_retired = true
+    retired.push(@cards[next].code)
+  }
+
+  expect scene.reduced(home.reduce(bins)) == (retired, @bins_in_use(home))
+}
+
 fn Model.send_found(edit self, factory: TestFactory, card: Int) {
   expect factory.operator.post("{factory.path}/cards/bin{card}/found", "").status() == 200
   if not @cards[card].is_retired { @cards[card].overtaken = 0 }
@@ -312,9 +346,7 @@ test "the server agrees with a plain model of two loops" (seed: u64) {
       sent.push(scan)
     }
 
-    refills = factory.get("refills")
-    expect column(refills, "card_code") == model.refills.map(refill => "bin{refill.card}")
-    expect column(refills, "status") == model.refills.map(refill => model.status(refill))
+    model.expect_refills(factory)
     for home in homes {
       model.expect_stock(home)
       model.expect_replay(home)
@@ -389,5 +421,36 @@ test "the server agrees with a plain model of a starved loop that's given more c
     }
 
     model.expect_replay(home)
+  })
+}
+
+test "the server agrees with a plain model of reductions among the scans" (seed: u64) {
+  set_time_limit(10m)
+  with_server(() => {
+    factory = add_factory()
+    homes = [factory.add_loop("bolts"), factory.add_loop("nuts")]
+    for home in homes { _ = home.set("missing_after", missing_after) }
+
+    var model = Model {}, rng = random.new(seed), at = day_ago - 100
+    for _ in 0..20 {
+      model.send_card(homes[rng.below(2)], if rng.below(2) == 0 { :emptied } else { :delivered })
+    }
+
+    for _ in 0..80 {
+      at += [0, 0, 1, 10][rng.below(4)]
+      (card, home) = (rng.below(20), homes[rng.below(2)])
+      stage = Stage.all[(Int(model.cards[card].stage) + 1) % 4]
+      match rng.below(16) {
+        0 => model.send_found(factory, card)
+        1 | 2 => model.send_reduce(home, max(1, model.bins_in_use(home) + 1 - rng.below(5)))
+        else => model.send_scan(factory, Scan { card, stage, at })
+      }
+    }
+
+    model.expect_refills(factory)
+    for home in homes {
+      model.expect_stock(home)
+      model.expect_replay(home)
+    }
   })
 }
