@@ -1,6 +1,7 @@
 import keys { KeyChecks }
 import tasks
 import server/scenarios
+import server/test_db
 import ./scene { TestLoop, add_account, add_factory, reduced, test_keys, with_server }
 
 with scenarios, Keys, KeyChecks = test_keys()
@@ -125,6 +126,63 @@ test "when two engineers send ten reductions at once, one of them retires the ca
     expect replies.count(reply => reply == ([], 4)) == 9
     expect factory.get("cards/N").body == other_card
     expect factory.refilled("status=open") == ["A", "N"]
+  })
+}
+
+test "a bin that's filled during a reduction is either taken first, or passed over" {
+  with_server(() => {
+    bolts = half_empty_loop()
+    reducer = each(0, 1)
+    replies = tasks.map_index(2, i => {
+      if i == reducer { bolts.reduce(4) } else { bolts.factory.scan("C", "filled", yesterday(10)) }
+    })
+
+    (reduction, scan) = (reduced(replies[reducer]), replies[1 - reducer])
+    if scan.status() == 200 {
+      expect reduction == (["B", "A"], 4) and bolts.factory.refilled("status=open") == ["C"]
+    } else {
+      expect reduction == (["C", "B"], 4) and scan.text_at("code") == "retired"
+    }
+  })
+}
+
+test "whatever fails during a reduction, it's all done or none is, and its retry gets the codes" {
+  set_time_limit(5m)
+  with_server(() => {
+    bolts = half_empty_loop()
+    engineer = bolts.factory.engineer.with_header("idempotency-key", "bolts-down-to-four")
+    _ = simulate(() => bolts.reduce_as(engineer, 4))
+    expect bolts.factory.refilled("status=canceled") is [] | ["B", "C"]
+
+    expect reduced(bolts.reduce_as(engineer, 4)) == (["C", "B"], 4)
+    expect bolts.factory.refilled("status=canceled") == ["B", "C"]
+  })
+}
+
+// Returns each card, refill, scan and loop as it's stored, but for the card B and its last refill.
+fn other_rows() -> List<List<Text?>> {
+  test_db.rows("""
+    select card::text from card where not (code = 'B' and factory_id = 1)
+    union all select refill::text from refill
+      where not (card_code = 'B' and factory_id = 1 and delivered_at is null)
+    union all select scan::text from scan
+    union all select parts_loop::text from parts_loop
+    order by 1
+    """)
+}
+
+test "a reduction changes no row but the cards that it names, and their open refills" {
+  with_server(() => {
+    bolts = loop_of("A B C D")
+    bolts.factory.trip("B", yesterday(7), 30)
+    for i, code in ["A", "B", "C"] { _ = bolts.factory.scan(code, "emptied", yesterday(8 + i)) }
+    _ = bolts.factory.scan("C", "collected", yesterday(11))  // It overtakes A and B.
+    _ = bolts.factory.add_loop("nuts").add_card("N", "emptied", yesterday(12))
+    _ = add_factory("South").add_loop().add_card("B", "emptied", yesterday(12))
+
+    before = other_rows()
+    expect reduced(bolts.reduce(3)) == (["B"], 3)
+    expect other_rows() == before
   })
 }
 
