@@ -133,3 +133,12 @@ with running() as server:
     assert timed(f"{loop}/stock")["missing"] == 992
     assert len(timed("/missing")["items"]) == 200
     assert len(timed("/refills?status=open")["items"]) == 3
+
+    # The rest are emptied together, later than those three, and one call retires all but one card.
+    scan = {"stage": "emptied", "scanned_at": datetime.now(timezone.utc).isoformat()}
+    rest = [f"bin-{n}" for n in range(999, 2, -1)]
+    for code in rest:
+        server.call(token, f"{factory}/cards/{code}/scans", scan)
+    reduced = timed(f"{loop}/reduce", {"bins": 1})
+    assert reduced == {"retired": sorted(rest) + ["bin-2", "bin-1"], "bins_in_use": 1}, reduced
+    assert [each["card_code"] for each in timed("/refills?status=open")["items"]] == ["bin-0"]

@@ -1,5 +1,5 @@
 #!/usr/bin/env python3
-"""Two copies of the server share a database, and each scan is sent to both of them at once."""
+"""Two copies of the server share a database, and each scan or reduction goes to both at once."""
 from collections import Counter
 from concurrent.futures import ThreadPoolExecutor
 from datetime import datetime, timedelta, timezone
@@ -32,3 +32,18 @@ with running(0) as one, running(1) as other, ThreadPoolExecutor(8) as pool:
 
     refills = other.call(token, f"{factory}/refills")["items"]
     assert Counter(refill["card_code"] for refill in refills) == {code: LAPS for code in CODES}
+
+    # Every bin is empty, so only the number that's asked for holds a reduction back.
+    scan = {"stage": "emptied", "scanned_at": (start + timedelta(hours=20)).isoformat()}
+    for code in CODES:
+        one.call(token, f"{factory}/cards/{code}/scans", scan)
+
+    for taken, code in enumerate(CODES[:-1], 1):
+        bins = len(CODES) - taken
+        replies = [
+            pool.submit(server.call, token, f"{loop}/reduce", {"bins": bins})
+            for server in (one, other) * 4
+        ]
+        assert sorted(reply.result()["retired"] for reply in replies) == [[]] * 7 + [[code]]
+        assert all(reply.result()["bins_in_use"] == bins for reply in replies)
+        assert other.call(token, f"{loop}/stock")["bins"] == bins
