@@ -1,7 +1,7 @@
 // An engineer carries out a reduction in one call, which chooses the cards and retires them.
 import error
 import json { Json }
-import server/db { Tx }
+import server/db { Db, Tx }
 import server/http
 import server/row_ids
 import server/verbs { Verbs }
@@ -23,6 +23,27 @@ Reduced is row_ids.Searchable { skip retired }
 
 // A factory's writes take turns, so nothing can come between counting the bins and retiring them.
 fn reduce(engineer: Engineer, edit tx: Tx, id: Int, body: http.Later<Target>) -> Reduced {
+  // The reply names the cards that were chosen from this loop's, for the number that was sent.
+  claim if succeeds {
+    last read_bins returned asked
+      and last loops.find(_, _, id) returned found
+      and last load_in_use(_, _, found) returned loaded
+      and last choose(loaded, asked) returned chosen
+      and result.retired == chosen.map(card => card.code)
+      and result.bins_in_use == loaded.size - result.retired.size
+  }
+
+  // It retires exactly the cards that it names, and writes nothing else.
+  claim if succeeds {
+    every code in result.retired { cards.retire(_, _, code) returned _ }
+  }
+
+  claim if succeeds {
+    every cards.retire(_, _, code) returned _ { result.retired.has(code) }
+  }
+
+  claim never uses Db.write except [cards.retire]
+
   bins = read_bins(body)
   parts_loop = loops.find(engineer.member, edit tx, id)
   in_use = load_in_use(engineer.member, edit tx, parts_loop)
@@ -51,6 +72,24 @@ fn load_in_use(member: Member, edit tx: Tx, parts_loop: Loop) -> List<Card> {
 // Returns the cards to retire, starting with those that the supplier has done least for. Only an
 // empty bin's card can be retired, so there may be too few to get down to `bins`.
 fn choose(in_use: [Card], bins: Bins) -> List<Card> {
+  // The line is never left with fewer bins than were asked for, and loses none that has parts.
+  claim result.is_empty() or in_use.size - result.size >= bins
+  claim every card in result { is_empty(card) }
+
+  // It takes all of the extra bins, or all of the empty ones if those are fewer, and none twice.
+  claim result.size == min(max(in_use.size - bins, 0), in_use.count(card => is_empty(card)))
+  claim every card: Card {
+    result.count(it => it == card) <= in_use.count(it => it == card)
+  }
+
+  // They're in order, and no empty bin that's left should have gone before one that's taken.
+  claim every i in 1..result.size { not goes_before(result[i], result[i - 1]) }
+  claim every left in in_use {
+    if is_empty(left) and not result.has(left) {
+      every card in result { not goes_before(left, card) }
+    }
+  }
+
   if in_use.size <= bins { return [] }
 
   // They're sorted here, since the database's order of codes depends on its locale.
@@ -62,4 +101,13 @@ fn choose(in_use: [Card], bins: Bins) -> List<Card> {
 
   empties.truncate(in_use.size - bins)
   empties
+}
+
+spec fn is_empty(card: Card) -> Bool { card.state.value.stage is :emptied | :collected }
+
+// The order of two empty bins.
+spec fn goes_before(card: Card, other: Card) -> Bool {
+  (ours, theirs) = (card.state.value, other.state.value)
+  if ours.stage != theirs.stage { return ours.stage == :emptied }
+  if ours.since != theirs.since { ours.since > theirs.since } else { card.code < other.code }
 }
