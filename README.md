@@ -41,6 +41,7 @@ The rest are under `/factories/:factory`, where a GET shows the factory. A suppl
 | `POST /loops`, `PATCH /loops/:id` | `part`, `station`, `parts_per_bin`, [`supplier_id`, `calendar_id`, `missing_after` = 3, `batch_seconds` = 300, `spare_bins` = 1] |
 | `POST /loops/:id/cards` | `code`, `stage` (`delivered`, or `emptied` to order its first fill), [`since` = now] |
 | `POST /cards/:code/retire` | None. It cancels the refill, or is 409 `not_empty` |
+| `POST /loops/:id/reduce` | `bins`, the number to leave in use, which is at least 1 |
 | `GET /loops/:id/recommendation` | [`days` = 30, and another number of `bins` to replay] |
 | `GET /recommendations` | [`days` = 30] |
 
@@ -79,6 +80,8 @@ The 409 is `out_of_order`, and asks for the missed step to be scanned first. The
 
 **The replay by a calendar.** A line that waits uses parts more slowly, so this replay leaves the real waiting out. It takes the same trips, in their real order, with the shorter by the wall clock first in a tie. From one emptying to the next, the line runs for the working time between them, less the real waiting. Each bin is away for its own trip's working time. When an emptying leaves all of the bins away, the line stops until one is back, which puts off every later emptying. `waits` counts those stops, and `waiting_seconds` adds them up. The advice comes from this replay, but a reduction is checked against both counts by the wall clock too. It goes to the largest of the three numbers, with spares, or becomes `keep` if that isn't below `bins_in_use`. `kept_for_strays` is still the difference that the second count alone makes.
 
+**Carrying out a reduction.** `POST /loops/:id/reduce` retires cards, and cancels their refills, until the loop has no more than `bins` in use. That needn't be the recommended number. Missing cards are neither counted nor taken. It takes `emptied` cards before `collected` ones, the latest `since` first within a stage, and in a tie goes by `code` in ASCII order. The reply has `retired`, which is the codes in the order that they were taken, and `bins_in_use` as the loop then stands. It never takes a full bin. So if too few are empty, the reply is still 200, but `bins_in_use` is above `bins`. Send it again once more have been emptied.
+
 NOTES.md has the finer rules.
 
 ## Limits
@@ -92,6 +95,7 @@ NOTES.md has the finer rules.
 - **Deliveries that are scanned late look like waiting,** and raise the advice.
 - **A stray that was overtaken before a stoppage can hide part of it.**
 - **A period with too many trips is 507.** A million in one loop are answered, and about 1.5 million aren't, so ask for fewer `days`.
+- **A reduction holds up its factory's scans,** by about a second for each 1,000 cards that it retires. One that takes over 30 s is 503 and changes nothing, so make it in several steps.
 - **Time zones are built into the program.** If a country changes its clocks' rules, build it again with a newer Stet.
 - **A supplier can tell from its own ids** how many loops, accounts and factories were set up earlier, and from its loops' `calendar_id` how many calendars.
 - **Nothing limits how many requests an account sends.**
@@ -105,6 +109,11 @@ The proofs can't see which rows a SQL statement reads or writes, so each stops t
 - A card is retired only when it's `emptied` or `collected`, and no scan moves it afterward.
 - A scan is judged against the card that it names. What a scan or a retirement makes of a card is saved, and is what the reply shows.
 - In every route, a card is saved only with a state that a scan or a retirement made, and that never goes back from the one that was read. A refill is ordered only for a new card, or for one that a scan has just emptied. Adding a card and counting overtakings are the only other writes to cards, and what those write is only tested.
+
+**Proved of carrying out a reduction,** for the cards that were loaded as in use:
+- It never takes a loop below the number asked for, and never takes a full bin. It takes all of the extra bins, or all of the empty ones if those are fewer.
+- It takes them in the order above, and leaves no empty bin that should have gone first.
+- The cards that it retires are exactly those in `retired`, each by the function that retires a single card, and it makes no other change to the factory's data. `bins_in_use` is the number that are left.
 
 **Proved of the stock,** for the cards that were loaded: each is counted once, under its own stage, and a stage's parts are those in its full bins that aren't missing.
 
@@ -131,7 +140,8 @@ The proofs can't see which rows a SQL statement reads or writes, so each stops t
 
 **Only tested:**
 - Which requests are refused, and which scans move a card on in its trip.
-- Loading and saving, including which refills are loaded for a replay, which cards are missing or stray, when each was first overtaken, and when bins came to the line. src/model.tests compares those with a plain model.
+- Loading and saving, including which refills are loaded for a replay, which cards are in use, missing or stray, when each was first overtaken, and when bins came to the line. src/model.tests compares those with a plain model.
 - Who may reach what. src/suppliers.tests expects a supplier to get the same replies on every route, with and without another loop's cards, scans and refills. It doesn't compare how long they take, and the id of a supplier's own loop does tell how many were set up before it.
+- That reductions which are repeated, race or meet a crash leave the right number, and that retiring a card changes no row but its own and its open refill's.
 - Working time, including across changes of the clocks, the order in which bins are replayed, and `emptied_off_hours`.
 - Trip times, how often and how long the line waits without a calendar, scans that race or meet a crash, and reports on a year of half a million trips.
