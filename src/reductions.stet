@@ -54,6 +54,10 @@ fn reduce(engineer: Engineer, edit tx: Tx, id: Int, body: http.Later<Target>) ->
 
 // A body that's empty, or isn't an object, has no `bins` either, so its 400 names that field too.
 fn read_bins(body: http.Later<Target>) -> Bins {
+  claim if succeeds {
+    last http.Later<Target>.read returned sent and result == sent.bins
+  }
+
   target = body.read() catch e {
     fail if e.status == 400 and error.field_of(e) == "" { error.with_field(e, "bins") } else { e }
   }
