@@ -101,36 +101,37 @@ NOTES.md has the finer rules.
 - **Nothing limits how many requests an account sends.**
 
 ## What's proved, checked and tested
-The proofs can't see which rows a SQL statement reads or writes, so each stops there.
+Each proof takes it that the request isn't refused, and that the right data was loaded. Which rows a SQL statement reads or writes is only tested.
 
-**Proved of scans and retirement,** for requests that aren't refused:
+**Proved of scans and retirement:**
 - Every scan is looked for in its card's list. One that's found there moves nothing and orders nothing, whatever came in between. Listing a scan, and finding it again, are only tested.
 - Any other scan orders a refill exactly when a delivered bin is emptied after it arrived, by the scanner's time, and never orders two. A scan that has moved a card does nothing if it's sent again, even without the list.
 - A card is retired only when it's `emptied` or `collected`, and no scan moves it afterward.
 - A scan is judged against the card that it names. What a scan or a retirement makes of a card is saved, and is what the reply shows.
-- In every route, a card is saved only with a state that a scan or a retirement made, and that never goes back from the one that was read. A refill is ordered only for a new card, or for one that a scan has just emptied. Adding a card and counting overtakings are the only other writes to cards, and what those write is only tested.
+- Whatever the route, only a scan or a retirement moves or retires a card, and neither takes it back to an earlier scan. The only other writes to a card add it, count its overtakings or mark it found, and what those write is only tested.
+- A refill is ordered only for a new card, or for one that a scan has just emptied.
 
-**Proved of carrying out a reduction,** for the cards that were loaded as in use:
+**Proved of carrying out a reduction:**
 - It never takes a loop below the number asked for, and never takes a full bin. It takes all of the extra bins, or all of the empty ones if those are fewer.
 - It takes them in the order above, and leaves no empty bin that should have gone first.
-- The cards that it retires are exactly those in `retired`, each by the function that retires a single card, and it makes no other change to the factory's data. `bins_in_use` is the number that are left.
+- It retires exactly the cards in `retired`, each as if it were retired by hand, and does nothing else. `bins_in_use` is the number that are left.
 
-**Proved of the stock,** for the cards that were loaded: each is counted once, under its own stage, and a stage's parts are those in its full bins that aren't missing.
+**Proved of the stock:** each active card is counted once, under its own stage, and a stage's parts are those in its full bins that aren't missing.
 
-**Proved of a recommendation,** for the refills and the stock that were loaded:
-- Every bin that was consumed in the period is replayed. A delivered trip keeps its real times, from the period's start on. Any other takes the median time, or as long as it was waited for if that's longer: until now, or until its card was retired.
+**Proved of a recommendation.** These rules leave out a new card's first fill, so that bin doesn't count as away or expected. With a calendar, working out the times to replay is only tested.
+- Every bin that was consumed in the period is replayed. By the wall clock, a delivered trip keeps its real times, from the period's start on. Any other takes the median time, or as long as it was waited for if that's longer: until now, or until its card was retired.
 - But a stray bin's undelivered trip takes just the median time in the replay. In the second count, it lasts until its recorded first overtaking, if that's later.
 - A replay reports no waits exactly when a bin is at the line at every moment.
 - All of `replays` comes from one replay, and agrees with `action` and `recommended_bins`. A change is shown with its own replay, and no replay with the recommended bins or more has a wait.
 - Even without its spare bins, a reduction would never have left the line waiting, in the replay or in either count by the wall clock. It keeps more bins than were away at any one time in the period, counting each stray until its recorded first overtaking, and more than are expected now, apart from strays.
 - A reduction is recommended whenever the replay and both counts have a bin too many and there are enough trips to show it, and an increase whenever bins were consumed and those in use would have left the line waiting in the replay.
-- The second count changes nothing but a reduction, which it can only make smaller or turn into `keep`. `kept_for_strays` is the difference in bins.
+- The second count can only make a reduction keep more bins, or turn it into `keep`. `kept_for_strays` is the difference in bins.
 - A replay with more bins never waits longer, with or without a calendar.
 - No calendar, however wrong, leads to a reduction below what would be recommended without it.
 
-**Proved of the replay by a calendar,** once the times have been turned into working time, which is only tested:
+**Proved of the replay by a calendar,** given the trips and the arrivals in working time:
 - After each emptying, the line stops for exactly as long as all of the bins are away. `waits` and `waiting_seconds` are the number and the sum of those stops.
-- If the line had all of its bins before the first trip, no others arrived and all are back by now, replaying that many waits exactly `real_waiting_seconds`. For any other loop, the real waiting and the time between emptyings are only tested.
+- If all of a loop's bins were at the line before its first trip, none is missing or retired, and all are back by now, replaying that many waits exactly `real_waiting_seconds`.
 
 **Checked by the database at each write:**
 - A card has exactly one stage. It only moves on in its trip, or from `delivered` to a later `emptied`, and its `since` never goes back.
@@ -143,5 +144,6 @@ The proofs can't see which rows a SQL statement reads or writes, so each stops t
 - Loading and saving, including which refills are loaded for a replay, which cards are in use, missing or stray, when each was first overtaken, and when bins came to the line. src/model.tests compares those with a plain model.
 - Who may reach what. src/suppliers.tests expects a supplier to get the same replies on every route, with and without another loop's cards, scans and refills. It doesn't compare how long they take, and the id of a supplier's own loop does tell how many were set up before it.
 - That reductions which are repeated, race or meet a crash leave the right number, and that retiring a card changes no row but its own and its open refill's.
-- Working time, including across changes of the clocks, the order in which bins are replayed, and `emptied_off_hours`.
+- The times in a replay by a calendar: working time, including across changes of the clocks, the order of the bins, how long each is away, and the time between emptyings.
+- That `real_waiting_seconds` and `emptied_off_hours` are what really happened.
 - Trip times, how often and how long the line waits without a calendar, scans that race or meet a crash, and reports on a year of half a million trips.
