@@ -46,3 +46,32 @@ These gaps can hurt too, but the owner has already accepted them, and they behav
 - A refused `emptied` scan orders a second refill if it's sent again after a delivery that's dated before it.
 - A reduction may retire a `collected` card whose bin has been filled, and its `filled` scan is then 409.
 - A line that always uses its newest bin has the other five of six reported missing.
+
+## 2027-01-08, a second review, at 80b1977
+The code is the same as in the review above, so its bug is still open.
+
+### Tried
+- 36 simulated lines, with fixed lead times or daily trucks, each run again with the bins that were advised. `real_waiting_seconds` was exact in all of them, and none of their reductions left the line waiting. Eleven of their 22 increases did (item 1).
+- Upgrades from 6b1daa3, e398852 and 0d8efd4, with the old copy still taking scans, and a dump and restore. The lists, stock, trip times and advice matched a new installation's.
+- 211 cuts in the link to the database, during 1,600 scans and 49 reductions that were retried. Nothing was lost or done twice.
+- About 6,900 recommendations during scans, none of which saw half a scan. Tokens that are revoked or replaced while they scan, and settings, calendars and cards that change at the same time.
+- Odd `PATCH` bodies, a change of supplier, and a trip that began in year 1.
+- The speed of scans, lists, stock and trip times: among many small factories, while one grows from nothing to 1,000 loops, and when 1,000 bins are collected in reverse order. None took a second. Up to 24 reports on a million trips at once were all answered.
+
+### Bug, a small one: a very large reduction's retry doesn't get its first reply
+**Input.** Give a loop 17,000 `emptied` cards with codes of 64 characters (these were loaded by SQL, with their first fills). Send `POST /loops/:id/reduce` with `{"bins": 1}` twice, under one `Idempotency-Key`.
+
+**The right answer** is the same 200 both times. NOTES.md says that such a retry gets its first reply, and gives no limit.
+
+**The program** answered the first with 200 in 23 s, and the second with 409 `already_done`. With 10,000 cards it was right, so a real factory is unlikely to meet this.
+
+### For the owner to decide
+Each was seen, and none is counted as a bug. Loops have the default settings, and bare times are in hours.
+1. **With a daily truck, an engineer who adds enough is still told to take them out.** A line works 06:00 to 22:00 on weekdays, as its calendar says, and uses a bin an hour. Empties are collected at 10:00, and are back at 06:00 on the next working day. It needs 29 bins. After three weeks with 2, the advice is `increase` to 17, since both were always emptied before the truck came. Once 27 are added, it's `reduce` from 29 to 17. With 17, the simulated line waits for 84 of its 240 hours. A fixed lead time of 50 hours gets 18 where 35 are needed. The replay is as its ticket asked, but README.md warns of several increases only without a calendar. Should a period with real waiting lead to a reduction at all?
+2. **Adding new cards as `emptied` can make every other bin missing.** A and B are `collected`, and C and D `emptied`. The advice is `increase`, so E, F and G join as `emptied`, and the supplier scans them `filled`. All four old cards are then missing until they next move, even the two in a stage that no new card was scanned in. In a loop with 12 earlier trips, whose line had stood for five hours, the advice went from `increase` to 6, to `keep` 3. Should a first fill overtake anything?
+3. **A reduction is advised while the line has no parts.** After 12 half-hour trips, all three bins have been empty for five hours. Three new cards join as `emptied`, so all six are empty. The advice is `reduce` from 6 to 5, and the replay with 6 has no waits. README.md names this gap: a first fill's bin is in use, but isn't away. Should open first fills hold a reduction back?
+4. **Using a lost full bin erases the real waiting.** Two bins make 12 four-hour trips, as in case 2 of the calendars ticket, while a third is missing at the line. The engineer follows `increase` to 6. Then the lost bin turns up, and makes one ordinary trip. `real_waiting_seconds` falls from 64,800 to 0, and the advice is `reduce` from 7 to 4, where 5 are needed. Should the time that a bin was missing stay out of the count?
+5. **A supplier can hide its lateness, and so cause a reduction.** Five bins make 12 four-hour trips an hour apart, and the advice is `keep` 5. If the supplier dates its `filled` and `delivered` scans 3.5 hours early, each is `moved`, and the advice is `reduce` to 3. README.md warns only of deliveries that are scanned late. Should a report show scans that are dated long before they arrive?
+6. **A card that's added to the wrong loop can't be put right.** If it joined as `delivered`, retiring it takes a false `emptied` scan. Its code is then 409 `code_taken` in the right loop, so the card has to be printed again.
+7. **A supplier can tell by timing that another's loop is busy.** Its `GET /refills?loop_id=` took about 0.3 s for another's loop of a million trips, and 0.002 s for one that doesn't exist. Both lists were empty. README.md names this gap.
+8. **One factory's reports can hold up another's scans.** During 12 recommendations at once on a million trips, a scan elsewhere took up to 2.8 s, and during 24 it took up to 8.9 s.
