@@ -137,3 +137,19 @@ pub fn TestFactory.trip(self, code: Str, start: Int, minutes: Int) {
   expect @scan(code, "collected", start + 1).text_at("outcome") == "moved"
   expect @scan(code, "delivered", start + minutes).text_at("outcome") == "moved"
 }
+
+// The bin is filled and delivered at that time.
+pub fn TestFactory.bring_back(self, code: Str, at: Int) {
+  for stage in ["filled", "delivered"] {
+    expect @scan(code, stage, at).text_at("outcome") == "moved"
+  }
+}
+
+// The cards make 12 trips in turn, an hour apart, and each takes half an hour.
+pub fn TestFactory.warm_up(self, codes: [Text], start: Int = 60) {
+  for i in 0..12 {
+    code = codes[i % codes.size]
+    expect @scan(code, "emptied", start + 60 * i).text_at("outcome") == "ordered"
+    @bring_back(code, start + 60 * i + 30)
+  }
+}

@@ -1,7 +1,8 @@
 // Recommendations for loops that have a calendar.
+import json
 import keys { KeyChecks }
 import time
-import server/scenarios { Reply }
+import server/scenarios { Reply, wait }
 import ./scene { TestLoop, add_factory, calendar_json, minute, test_keys, weekdays, with_server }
 
 with scenarios, Keys, KeyChecks = test_keys()
@@ -44,8 +45,8 @@ fn recommendation(bolts: TestLoop, query: Str = "") -> Reply {
   reply
 }
 
-fn expect_advice(bolts: TestLoop, advised: Str, numbers: [(Text, Int)] = []) {
-  reply = recommendation(bolts)
+fn expect_advice(bolts: TestLoop, advised: Str, numbers: [(Text, Int)] = [], query: Str = "") {
+  reply = recommendation(bolts, query)
   (in_use, recommended) = (reply.int_at("bins_in_use"), reply.int_at("recommended_bins"))
   expect "{reply.text_at("action")} {in_use} to {recommended}" == advised
   for (field, number) in numbers { expect (field, reply.int_at(field)) == (field, number) }
@@ -100,7 +101,78 @@ test "an engineer who adds enough bins isn't told to take them out again" {
 
     _ = bolts.set("calendar_id", 1)
     for code in ["G", "H"] { _ = bolts.add_card(code, since: at(2, 6)) }
-    expect_advice(bolts, "reduce 8 to 6", [("kept_for_strays", 0)])
+    expect_advice(bolts, "keep 8 to 8", [("real_waiting_seconds", 64800), ("kept_for_strays", 0)])
+  })
+}
+
+test "a line with a daily truck keeps the bins that ended its shortage" {
+  with_server(() => {
+    bolts = loop_with(["A", "B"], since: at(-7, 0))
+    for day in -7..14 {
+      weekday = day.floor_mod(7)
+      if weekday >= 5 { continue }
+      back = at(day + if weekday == 4 { 3 } else { 1 }, 6)
+      send_trips(bolts, [("A", at(day, 7), back), ("B", at(day, 8), back)])
+    }
+
+    expect_advice(bolts, "increase 2 to 17")
+    for i in 0..27 { _ = bolts.add_card("new{i}", since: at(14, 6)) }
+    expect_advice(bolts, "keep 29 to 29", [("real_waiting_seconds", 756_000)])
+  })
+}
+
+const one_hour = 60
+
+const all_hours: Str =
+  `{"days":["mon","tue","wed","thu","fri","sat","sun"],"from":"00:00","to":"24:00"}`
+
+const six_cards: List<Text> = ["A", "B", "C", "D", "E", "F"]
+
+// The line always works, and its cards joined at minute 0, which is 200 hours ago.
+fn nonstop_loop(codes: [Text]) -> TestLoop {
+  wait(200h - 7 * 24h)
+  loop_with(codes, calendar_json(all_hours), since: 0)
+}
+
+test "any real waiting holds a reduction back, but only in a period that has it" {
+  with_server(() => {
+    bolts = nonstop_loop(["A"])
+    factory = bolts.factory
+    _ = factory.scan("A", "emptied", one_hour)
+    for stage in ["filled", "delivered"] {
+      scan = json.object().put("stage", stage).put("scanned_at", minute(one_hour) + 1s).finish()
+      _ = factory.operator.post("{factory.path}/cards/A/scans", scan)
+    }
+
+    (b_joins, advised, waited) = each((2, "keep 6 to 6", 1), (1, "reduce 6 to 3", 0))
+    _ = bolts.add_card("B", since: b_joins * one_hour)
+    for code in six_cards[2..] { _ = bolts.add_card(code, since: 2 * one_hour) }
+    factory.warm_up(six_cards, 161 * one_hour)
+    expect_advice(bolts, advised, [("real_waiting_seconds", waited)])
+    expect_advice(bolts, "reduce 6 to 3", [("real_waiting_seconds", 0)], "days=2")
+  })
+}
+
+test "bins that are kept for real waiting aren't kept for strays" {
+  with_server(() => {
+    bolts = nonstop_loop(six_cards)
+    bolts.factory.warm_up(six_cards)
+    for i, code in six_cards { _ = bolts.factory.scan(code, "emptied", (21 + i) * one_hour) }
+    for code in six_cards[3..] { bolts.factory.bring_back(code, 171 * one_hour) }
+
+    // With five new cards, the strays alone hold the reduction back, and that advice stands.
+    for i in 0..5 { _ = bolts.add_card("new{i}", since: 172 * one_hour) }
+    expect_advice(bolts, "keep 8 to 8", [("kept_for_strays", 3), ("real_waiting_seconds", 522_000)])
+
+    for i in 5..7 { _ = bolts.add_card("new{i}", since: 172 * one_hour) }
+    expect_advice(bolts, "keep 10 to 10", [
+      ("missing_bins", 3),
+      ("kept_for_strays", 0),
+      ("real_waiting_seconds", 522_000),
+    ])
+
+    clear_calendar(bolts)
+    expect_advice(bolts, "reduce 10 to 8", [("kept_for_strays", 3)])
   })
 }
 
