@@ -256,7 +256,11 @@ fn Model.expect_replay_by_calendar(
   } else if finished >= max(10, in_use) and fewest + 1 < in_use {
     without_strays = min(max(fewest, most + 1) + 1, in_use)
     largest = min(max(without_strays, most_with_strays + 2), in_use)
-    (largest, largest - without_strays)
+    if largest < in_use and real_waiting > 0 {
+      (in_use, 0)
+    } else {
+      (largest, largest - without_strays)
+    }
   } else {
     (in_use, 0)
   }
@@ -420,6 +424,8 @@ test "the server agrees with a plain model of a starved loop that's given more c
       model.send_scan(home.factory, Scan { card, stage, at })
     }
 
+    // In the end it may get more than the replay asks for.
+    for _ in 0..rng.below(6) { model.send_card(home, :delivered, at) }
     model.expect_replay(home)
   })
 }

@@ -39,6 +39,11 @@ type Recommendation is Json {
   claim (@action == :reduce) == (@recommended_bins < @bins_in_use)
   claim (@action == :increase) == (@recommended_bins > @bins_in_use)
 
+  // A line that really waited is never told to make do with fewer bins.
+  claim if @real_waiting_seconds is some(waited) and waited > 0s {
+    @recommended_bins >= @bins_in_use
+  }
+
   // Today's bins are replayed, and they wait exactly when more are recommended.
   claim if @bins_in_use > 0 {
     @replays.any(run => run.bins == @bins_in_use and (run.waits > 0) == (@action == :increase))
