@@ -2,6 +2,7 @@
 
 ## Open questions
 - **What should a reduction do when too few bins are empty?** The ticket has it retire as many cards as it takes, but SPEC.md retires a card only when its bin is empty (rule 3), and that rule is kept. So it takes the `emptied` and `collected` cards and stops. The reply is still 200, with `bins_in_use` above the number asked for, and the engineer sends it again as more bins are emptied. It could instead refuse the whole call, or remember the number and retire cards as they're emptied.
+- **Should real waiting also clear `kept_for_strays` when the strays alone already make the advice `keep`?** The ticket changes only what would be `reduce`, and leaves other advice unchanged. So such a `keep` still shows its `kept_for_strays`, though the waiting would have kept those bins too.
 
 ## Rules that must always hold
 1. Every active card is in exactly one stage.
@@ -15,6 +16,7 @@
 9. No calendar, however wrong, leads to a reduction below what would be recommended without it.
 10. Carrying out a reduction never takes a loop below the number asked for, even if it's sent twice, or by two engineers at once.
 11. The cards in a reduction's `retired`, and their refills, are all that it changes.
+12. No reduction is recommended from a period in which the line really waited, by its calendar.
 
 ## Other rules
 - A time more than a minute ahead of the server's clock is refused, as is one before year 0 in UTC. A scanner whose clock is behind has its scans taken as stale, if that dates them before the card's last move.

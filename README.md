@@ -80,6 +80,8 @@ The 409 is `out_of_order`, and asks for the missed step to be scanned first. The
 
 **The replay by a calendar.** A line that waits uses parts more slowly, so this replay leaves the real waiting out. It takes the same trips, in their real order, with the shorter by the wall clock first in a tie. From one emptying to the next, the line runs for the working time between them, less the real waiting. Each bin is away for its own trip's working time. When an emptying leaves all of the bins away, the line stops until one is back, which puts off every later emptying. `waits` counts those stops, and `waiting_seconds` adds them up. The advice comes from this replay, but a reduction is checked against both counts by the wall clock too. It goes to the largest of the three numbers, with spares, or becomes `keep` if that isn't below `bins_in_use`. `kept_for_strays` is still the difference that the second count alone makes.
 
+**After a shortage.** The scans can't tell what a starved line needs. So while `real_waiting_seconds` is above 0, advice that would be `reduce` after all of those checks is `keep`, with `recommended_bins` equal to `bins_in_use`, and `kept_for_strays` 0. Other advice stays as it is.
+
 **Carrying out a reduction.** `POST /loops/:id/reduce` retires cards, and cancels their refills, until the loop has no more than `bins` in use. That needn't be the recommended number. Missing cards are neither counted nor taken. It takes `emptied` cards before `collected` ones, the latest `since` first within a stage, and in a tie goes by `code` in ASCII order. The reply has `retired`, which is the codes in the order that they were taken, and `bins_in_use` as the loop then stands. It never takes a full bin. So if too few are empty, the reply is still 200, but `bins_in_use` is above `bins`. Send it again once more have been emptied.
 
 NOTES.md has the finer rules.
@@ -90,7 +92,9 @@ NOTES.md has the finer rules.
 - **Empty means empty by the last scan.** So a `collected` card may be retired, even if the supplier has filled its bin without a scan.
 - **A full bin that's lost can't be retired.** Leave its card missing, and add another. Don't scan it on, which distorts the replay.
 - **Empties that are held back count as away** until they're retired, if nothing overtakes them first. So retire each card as its bin is emptied.
-- **The line is taken to use its oldest bin first,** and to wait whenever it has no full bin. Without a calendar, that's even at night, and a starved loop may need several increases.
+- **The line is taken to use its oldest bin first,** and to wait whenever it has no full bin. Without a calendar, that's even at night.
+- **A starved loop may need several increases,** even with a calendar.
+- **Any real waiting in the period holds a reduction back.** To be advised one after a shortage, ask only for the `days` since then. Without a calendar, real waiting holds no reduction back.
 - **A calendar applies to the whole period as it stands now.** After changing its shifts, ask only for the `days` since then.
 - **Deliveries that are scanned late look like waiting,** and raise the advice.
 - **A stray that was overtaken before a stoppage can hide part of it.**
@@ -124,8 +128,9 @@ Each proof takes it that the request isn't refused, and that the right data was 
 - A replay reports no waits exactly when a bin is at the line at every moment.
 - All of `replays` comes from one replay, and agrees with `action` and `recommended_bins`. A change is shown with its own replay, and no replay with the recommended bins or more has a wait.
 - Even without its spare bins, a reduction would never have left the line waiting, in the replay or in either count by the wall clock. It keeps more bins than were away at any one time in the period, counting each stray until its recorded first overtaking, and more than are expected now, apart from strays.
-- A reduction is recommended whenever the replay and both counts have a bin too many and there are enough trips to show it, and an increase whenever bins were consumed and those in use would have left the line waiting in the replay.
-- The second count can only make a reduction keep more bins, or turn it into `keep`. `kept_for_strays` is the difference in bins.
+- No reduction is recommended while `real_waiting_seconds` is above 0.
+- A reduction is recommended whenever the replay and both counts have a bin too many, there are enough trips to show it, and no real waiting is reported. An increase is recommended whenever bins were consumed and those in use would have left the line waiting in the replay.
+- The second count can only make a reduction keep more bins, or turn it into `keep`. `kept_for_strays` is the difference in bins, or 0 if real waiting then holds the reduction back.
 - A replay with more bins never waits longer, with or without a calendar.
 - No calendar, however wrong, leads to a reduction below what would be recommended without it.
 

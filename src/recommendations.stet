@@ -136,19 +136,22 @@ fn Recommendation.new(
   claim result.bins_in_use == held.bins - held.missing and result.missing_bins == held.missing
 
   // So does the advice, except that a reduction goes to the most bins that it or either count by
-  // the wall clock needs.
+  // the wall clock needs. If that's still a reduction, and the line really waited, all are kept.
   spec spare = parts_loop.settings.value.spare_bins
   spec first = advice.advise(replayed, result.finished_trips, result.bins_in_use, spare)
   spec given = Advice { action: result.action, bins: result.recommended_bins }
   spec counted = advice.check_reduction(history, start, now, result.bins_in_use, spare, :usual_time)
   spec recounted =
     advice.check_reduction(history, start, now, result.bins_in_use, spare, :until_overtaken)
-  claim if first.action == :reduce {
-    given.bins == max(first.bins, max(counted.bins, recounted.bins))
+  spec largest = max(first.bins, max(counted.bins, recounted.bins))
+  claim if first.action != :reduce {
+    given == first and result.kept_for_strays == 0
+  } else if largest < result.bins_in_use and (result.real_waiting_seconds else 0s) > 0s {
+    given == Advice { action: :keep, bins: result.bins_in_use } and result.kept_for_strays == 0
+  } else {
+    given.bins == largest
       and given.action is :reduce | :keep
       and result.kept_for_strays == given.bins - max(first.bins, counted.bins)
-  } else {
-    given == first and result.kept_for_strays == 0
   }
 
   claim result.kept_for_strays >= 0
@@ -204,13 +207,20 @@ fn Recommendation.new(
     advised = advised.at_least(checked)
   }
 
+  // A starved line empties bins only as fast as it gets them, so its scans understate its needs.
+  var kept_for_strays = advised.bins - without_strays
+  if advised.action == :reduce and real_waiting_seconds is some(waited) and waited > 0s {
+    advised = Advice { action: :keep, bins: bins_in_use }
+    kept_for_strays = 0
+  }
+
   Recommendation {
     loop_id: parts_loop.id.value,
     action: advised.action,
     bins_in_use,
     missing_bins: held.missing,
     recommended_bins: advised.bins,
-    kept_for_strays: advised.bins - without_strays,
+    kept_for_strays,
     bins_consumed: past.trips.size,
     finished_trips,
     real_waiting_seconds,
