@@ -1,11 +1,9 @@
 #!/usr/bin/env python3
 """Reports on the longest period, for a loop of 1,000 cards that empties a bin every minute."""
-import os
-import subprocess
 import time
 from datetime import date, datetime, timedelta, timezone
 
-from support.service import running
+from support.service import ALWAYS, EVERY_DAY, load, running
 
 TRIPS = 365 * 24 * 60
 
@@ -54,13 +52,6 @@ def clock_time(minute):
     return f"{minute // 60:02}:{minute % 60:02}"
 
 
-EVERY_DAY = ["mon", "tue", "wed", "thu", "fri", "sat", "sun"]
-ALWAYS = {
-    "name": "Always",
-    "time_zone": "Europe/Berlin",
-    "shifts": [{"days": EVERY_DAY, "from": "00:00", "to": "24:00"}],
-}
-
 # The largest calendar: 50 shifts of 20 minutes each day, and every other date closed.
 LARGEST = {
     "shifts": [
@@ -69,11 +60,6 @@ LARGEST = {
     ],
     "closed": [str(date.today() - timedelta(days=2 * n)) for n in range(1000)],
 }
-
-
-def load(statements):
-    subprocess.run(["psql", "-Xq", os.environ["DATABASE_URL"], "-c", statements], check=True)
-
 
 with running() as server:
     factory, token = server.add_factory()
@@ -99,7 +85,7 @@ with running() as server:
 
     # A line that always works and never waited needs just as many by its calendar. With one bin,
     # it would stop for the whole of each trip.
-    calendar = timed("/calendars", ALWAYS)["id"]
+    calendar = timed("/calendars", {**ALWAYS, "time_zone": "Europe/Berlin"})["id"]
     timed(loop, {"calendar_id": calendar}, "PATCH")
     paced = timed(f"{loop}/recommendation?days=366&bins=1")
     assert (paced["action"], paced["recommended_bins"]) == ("reduce", 602), paced

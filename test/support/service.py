@@ -9,9 +9,21 @@ import urllib.request
 
 ADMIN_TOKEN = "the-integrators-token-for-scripts"
 
+EVERY_DAY = ["mon", "tue", "wed", "thu", "fri", "sat", "sun"]
+ALWAYS = {
+    "name": "Always",
+    "time_zone": "UTC",
+    "shifts": [{"days": EVERY_DAY, "from": "00:00", "to": "24:00"}],
+}
+
+
+def load(statements):
+    subprocess.run(["psql", "-Xq", os.environ["DATABASE_URL"], "-c", statements], check=True)
+
 
 class Service:
     def __init__(self, port):
+        self.port = port
         self.url = f"http://127.0.0.1:{port}"
 
     def call(self, token, path, body=None, method=None):
