@@ -5,6 +5,7 @@ import os
 import subprocess
 import time
 import urllib.error
+import urllib.parse
 import urllib.request
 
 ADMIN_TOKEN = "the-integrators-token-for-scripts"
@@ -48,9 +49,12 @@ class Service:
 
 
 @contextlib.contextmanager
-def running(copy=0):
+def running(copy=0, postgres_setting=None):
     port = int(os.environ["PORT"]) + copy
     settings = {**os.environ, "PORT": str(port), "ADMIN_TOKEN": ADMIN_TOKEN}
+    if postgres_setting:
+        settings["DATABASE_URL"] += "&" if "?" in settings["DATABASE_URL"] else "?"
+        settings["DATABASE_URL"] += "options=" + urllib.parse.quote(f"-c {postgres_setting}")
     process = subprocess.Popen([os.environ["PROGRAM"]], env=settings)
     try:
         service = Service(port)
