@@ -152,3 +152,4 @@ Each proof takes it that the request isn't refused, and that the right data was 
 - The times in a replay by a calendar: working time, including across changes of the clocks, the order of the bins, how long each is away, and the time between emptyings.
 - That `real_waiting_seconds` and `emptied_off_hours` are what really happened.
 - Trip times, how often and how long the line waits without a calendar, scans that race or meet a crash, and reports on a year of half a million trips.
+- That a busy loop's reports stay quick among many small factories, whatever plan Postgres has kept or makes.

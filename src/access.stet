@@ -207,6 +207,13 @@ pub fn refills(member: Member) -> sql.Writable<Refills> {
   Refills.writable(member.factory).restrict_to("loop_id in (select id from {loops(member)})")
 }
 
+// This asks once whether the member may see the loop. `refills` may ask again for each row, which
+// is too slow for a report.
+pub fn refills_in_loop(member: Member, loop_id: Int) -> sql.Rows<Refills> {
+  Refills.readable(member.factory)
+    .where("loop_id = {loop_id} and exists (select 1 from {loops(member)} where id = {loop_id})")
+}
+
 pub type Scans {}
 
 Scans is tables.OfParent {

@@ -1,5 +1,6 @@
 // Recommends a number of bins for each loop to the production engineer, who decides.
 import json { Json }
+import sql { Row }
 import time { Seconds }
 import server/db { Page, Tx }
 import server/http
@@ -8,6 +9,7 @@ import server/verbs { Verbs }
 import ./access { Engineer, Member }
 import ./advice { Action, Advice, Consumed }
 import ./calendars
+import ./cards { Card }
 import ./demand { Supply }
 import ./inputs { Period }
 import ./loops { Loop }
@@ -249,15 +251,33 @@ pub proof fn no_calendar_reduces_further(
   }
 }
 
+data OpenRefill is Row { card_code: Text, emptied_at: Moment }
+
+// Refills are matched with missing cards here, and not by a join. If Postgres expects a small loop,
+// it runs that by looking through all of the cards for each trip.
 fn load_history(member: Member, edit tx: Tx, parts_loop: Loop, start: Moment) -> List<Consumed> {
   lost = missing.missing_cards(member).where("loop_id = {parts_loop.id}")
-  tx.all<Consumed>("""
-    select emptied_at, delivered_at, canceled_at, was_overtaken or lost.id is not null as is_stray,
-      coalesce(refill.first_overtaken_at, lost.first_overtaken_at) as first_overtaken_at
-    from {refills.since(member, parts_loop, start)}
-      left join {lost} lost on status = 'open' and lost.code = card_code
-    where not is_first_fill
+  strays = Map.of(tx.all<Card>("select * from {lost}"), card => (card.code, card))
+  consumed = refills.since(member, parts_loop, start).where("not is_first_fill")
+  open = tx.all<OpenRefill>("select * from {consumed} where status = 'open'")
+  var history = tx.all<Consumed>("""
+    select emptied_at, delivered_at, canceled_at, was_overtaken as is_stray, first_overtaken_at
+    from {consumed} where status <> 'open'
     """)
+
+  history.reserve_exact(open.size)  // Doubling a long history would use up the request's memory.
+  for refill in open {
+    stray = strays.get(refill.card_code)
+    history.push(Consumed {
+      emptied_at: refill.emptied_at,
+      delivered_at: none,
+      canceled_at: none,
+      is_stray: stray is not none,
+      first_overtaken_at: stray?.first_overtaken_at,
+    })
+  }
+
+  history
 }
 
 fn load_working(

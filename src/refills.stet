@@ -41,11 +41,8 @@ fn list_refills(member: Member, edit tx: Tx, filter: Filter, paging: Paging) -> 
 
 // Returns the loop's refills that have been open at any time after `start`.
 pub fn since(member: Member, parts_loop: Loop, start: Moment) -> sql.Rows<Refills> {
-  access.refills(member)
-    .read_only()
-    .where(
-      "loop_id = {parts_loop.id} and coalesce(delivered_at, canceled_at, 'infinity') > {start}"
-    )
+  access.refills_in_loop(member, parts_loop.id.value)
+    .where("coalesce(delivered_at, canceled_at, 'infinity') > {start}")
 }
 
 // Orders a refill for a card that has just reached `emptied`.
