@@ -1,6 +1,6 @@
 import keys { KeyChecks }
 import tasks
-import server/scenarios
+import server/scenarios { wait }
 import ./scene { TestFactory, add_factory, column, test_keys, with_server }
 
 with scenarios, Keys, KeyChecks = test_keys()
@@ -95,5 +95,55 @@ test "moves made at once each count once, and only against active cards in their
     expect statuses.all(status => status == 200)
     expect overtaken(factory, "lost") == 3 and missing_in(factory) == ["lost"]
     expect factory.get("missing?loop_id={nuts.id}").int_at("items.size") == 0
+  })
+}
+
+const hour = 60
+
+fn all_overtaken(factory: TestFactory) -> List<Int> {
+  factory.cards("").map(code => overtaken(factory, code))
+}
+
+test "following an increase with empty new cards makes no old card missing" {
+  with_server(() => {
+    wait(200h - 7 * 24h)
+    factory = add_factory()
+    bolts = factory.add_loop()
+    _ = bolts.set("spare_bins", 2)
+    (old_cards, new_cards): (List<Text>, List<Text>) = (["A", "B", "C", "D"], ["E", "F", "G"])
+    for code in old_cards { _ = bolts.add_card(code) }
+    factory.warm_up(old_cards)
+    for i, code in old_cards { _ = factory.scan(code, "emptied", (192 + i) * hour) }
+    for code in ["A", "B"] { _ = factory.scan(code, "collected", 196 * hour) }
+    expect bolts.advice() == "increase 4 to 7"
+
+    for code in new_cards { _ = bolts.add_card(code, "emptied", 197 * hour) }
+    for (stage, at) in [("filled", 198), ("delivered", 199)] {
+      for code in new_cards {
+        expect factory.scan(code, stage, at * hour).text_at("outcome") == "moved"
+      }
+
+      expect all_overtaken(factory) == [0, 0, 0, 0, 0, 0, 0] and missing_in(factory) == []
+      expect bolts.advice() == "keep 7 to 7"
+    }
+  })
+}
+
+test "a card on its first fill can be overtaken, but overtakes others only on its later trips" {
+  with_server(() => {
+    factory = add_factory()
+    bolts = factory.add_loop()
+    for code in ["A", "B"] { _ = bolts.add_card(code) }
+    _ = factory.scan("A", "emptied", 1 * hour)
+    _ = factory.scan("A", "filled", 2 * hour)
+    for code in ["M", "N"] { _ = bolts.add_card(code, "emptied", 3 * hour) }
+    factory.bring_back("N", 4 * hour)
+    expect all_overtaken(factory) == [0, 0, 0, 0]
+
+    for (code, at, count) in [("B", 5, 1), ("N", 7, 2)] {
+      _ = factory.scan(code, "emptied", at * hour)
+      factory.bring_back(code, (at + 1) * hour)
+      expect all_overtaken(factory) == [count, 0, count, 0]
+    }
   })
 }

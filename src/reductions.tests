@@ -84,11 +84,6 @@ test "a reduction leaves full bins alone, and goes on if it's sent again once th
   })
 }
 
-fn advice_for(bolts: TestLoop) -> Text {
-  reply = bolts.factory.get("loops/{bolts.id}/recommendation")
-  "{reply.text_at("action")} {reply.int_at("bins_in_use")} to {reply.int_at("recommended_bins")}"
-}
-
 test "once the recommended reduction is carried out, the advice is to keep the rest" {
   with_server(() => {
     codes = ["A", "B", "C", "D", "E", "F", "G", "H"]
@@ -105,9 +100,9 @@ test "once the recommended reduction is carried out, the advice is to keep the r
     }
 
     for i, code in ["E", "F", "G"] { _ = bolts.factory.scan(code, "emptied", now - 3 + i) }
-    expect advice_for(bolts) == "reduce 8 to 5"
+    expect bolts.advice() == "reduce 8 to 5"
     expect reduced(bolts.reduce(5)) == (["G", "F", "E"], 5)
-    expect advice_for(bolts) == "keep 5 to 5"
+    expect bolts.advice() == "keep 5 to 5"
     expect bolts.factory.get("loops/{bolts.id}/recommendation").int_at("bins_consumed") == 15
   })
 }

@@ -119,6 +119,11 @@ pub fn TestFactory.retire(self, code: Str) -> Reply {
   @engineer.post("{@path}/cards/{code}/retire", "")
 }
 
+pub fn TestLoop.advice(self) -> Text {
+  reply = @factory.engineer.get("{@path}/recommendation")
+  "{reply.text_at("action")} {reply.int_at("bins_in_use")} to {reply.int_at("recommended_bins")}"
+}
+
 pub fn TestLoop.reduce_as(self, client: TestClient, bins: Int) -> Reply {
   client.post("{@path}/reduce", json.object().put("bins", bins).finish())
 }
