@@ -47,6 +47,12 @@ fn Model.bins_in_use(self, home: TestLoop) -> Int {
   @cards.count(card => card.loop_id == home.id and card.is_in_use())
 }
 
+fn Model.is_on_first_fill(self, card: Int) -> Bool {
+  @refills.any(
+    refill => refill.card == card and refill.is_first_fill and refill.delivered_at is none
+  )
+}
+
 const outcomes: List<List<Text>> = [
   ["repeated", "moved", "moved", "out_of_order"],
   ["repeated", "repeated", "moved", "moved"],
@@ -71,8 +77,9 @@ fn Model.judge(edit self, scan: Scan) -> Text {
   outcome = outcomes[from][to]
   if outcome != "ordered" and outcome != "moved" { return outcome }
 
+  is_new = @is_on_first_fill(scan.card)
   for edit other in @cards {
-    if other.is_retired { continue }
+    if is_new or other.is_retired { continue }
     is_ahead = other.loop_id == was.loop_id and other.since + 5 < was.since
     if is_ahead and (other.stage == was.stage or from < Int(other.stage) < to) {
       if other.overtaken == 0 { other.first_overtaken_at = scan.at }
@@ -103,6 +110,13 @@ fn Model.expect_refills(self, factory: TestFactory) {
   refills = factory.get("refills")
   expect column(refills, "card_code") == @refills.map(refill => "bin{refill.card}")
   expect column(refills, "status") == @refills.map(refill => @status(refill))
+}
+
+fn Model.expect_overtaken(self, factory: TestFactory) {
+  page = factory.get("cards")
+  for i, card in @cards {
+    expect page.int_at("items.{i}.overtaken") == if card.is_retired { 0 } else { card.overtaken }
+  }
 }
 
 fn Model.expect_stock(self, home: TestLoop) {
@@ -282,8 +296,12 @@ fn Model.send_card(edit self, home: TestLoop, stage: Stage, since: Int = 0) {
 }
 
 fn Model.send_scan(edit self, factory: TestFactory, scan: Scan) {
+  is_first_fill = @is_on_first_fill(scan.card)
   reply = factory.scan("bin{scan.card}", scan.stage.name, scan.at)
   expect reply.text_at(if reply.status() == 409 { "code" } else { "outcome" }) == @scan(scan)
+
+  // A wrong count would be gone once its card had moved, so look at once.
+  if is_first_fill { @expect_overtaken(factory) }
 }
 
 fn Model.send_retire(edit self, factory: TestFactory, card: Int) {
