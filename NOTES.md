@@ -17,6 +17,7 @@
 10. Carrying out a reduction never takes a loop below the number asked for, even if it's sent twice, or by two engineers at once.
 11. The cards in a reduction's `retired`, and their refills, are all that it changes.
 12. No reduction is recommended from a period in which the line really waited, by its calendar.
+13. No scan of a first fill counts against another card.
 
 ## Other rules
 - A time more than a minute ahead of the server's clock is refused, as is one before year 0 in UTC. A scanner whose clock is behind has its scans taken as stale, if that dates them before the card's last move.

@@ -68,7 +68,7 @@ The rest are under `/factories/:factory`, where a GET shows the factory. A suppl
 
 The 409 is `out_of_order`, and asks for the missed step to be scanned first. Then scan the refused step anew, with a later time, since a retry with its first time would be `stale`.
 
-**Missing cards.** A card is overtaken when another reaches its stage more than `batch_seconds` after it did, and leaves first. After `missing_after` of those it's missing, until it moves, is found or is retired.
+**Missing cards.** A card is overtaken when another reaches its stage more than `batch_seconds` after it did, and leaves first. After `missing_after` of those it's missing, until it moves, is found or is retired. A card on its first fill overtakes nothing, up to and including the scan that delivers it, though it can be overtaken.
 
 **Recommendations.** The replay empties each bin when it really was emptied, and brings it back when it really came. The line waits whenever all of the bins are away. The `action` is `increase` if the bins in use would have left it waiting, and `reduce` if there are more than the fewest that never wait plus `spare_bins`. Both recommend that sum. Otherwise it's `keep`, or `too_few_trips`. `replays` shows the waits with numbers of bins near today's and the recommended one. Nothing changes until the engineer adds or retires cards.
 
@@ -147,6 +147,7 @@ Each proof takes it that the request isn't refused, and that the right data was 
 **Only tested:**
 - Which requests are refused, and which scans move a card on in its trip.
 - Loading and saving, including which refills are loaded for a replay, which cards are in use, missing or stray, when each was first overtaken, and when bins came to the line. src/model.tests compares those with a plain model.
+- Which cards a scan overtakes, and that no scan of a first fill counts against another card.
 - Who may reach what. src/suppliers.tests expects a supplier to get the same replies on every route, with and without another loop's cards, scans and refills. It doesn't compare how long they take, and the id of a supplier's own loop does tell how many were set up before it.
 - That reductions which are repeated, race or meet a crash leave the right number, and that retiring a card changes no row but its own and its open refill's.
 - The times in a replay by a calendar: working time, including across changes of the clocks, the order of the bins, how long each is away, and the time between emptyings.

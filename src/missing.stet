@@ -10,6 +10,7 @@ import ./cards { Card, Code }
 import ./inputs { Paging }
 import ./kanban { Scan, Stage }
 import ./loops
+import ./refills
 
 pub fn add_routes(edit router: http.Router<Text>) {
   router.query("GET /factories/:factory/missing", list_missing)
@@ -26,7 +27,8 @@ expect stages_left(:collected, :delivered) == [:collected, :filled]
 expect stages_left(:delivered, :emptied) == [:delivered]
 
 // Counts a move against each card that was ahead of the one that moved, and is now behind it.
-// `mover` is that card as it was before the move.
+// `mover` is that card as it was before the move. On its first fill it overtakes nothing, since the
+// supplier may fill a bin from its own stock.
 pub fn record_move(member: Member, edit tx: Tx, mover: Card, scan: Scan) {
   from = mover.state.value
   batch = loops.find(member, edit tx, mover.loop_id).settings.value.batch_seconds * 1s
@@ -35,6 +37,7 @@ pub fn record_move(member: Member, edit tx: Tx, mover: Card, scan: Scan) {
       first_overtaken_at = case when overtaken = 0 then {scan.at} else first_overtaken_at end
     where loop_id = {mover.loop_id} and not is_retired
       and stage = any({stages_left(from.stage, scan.stage)}) and since < {from.since - batch}
+      and not exists (select 1 from {refills.open_first_fill(member, mover)})
     """)
 }
 

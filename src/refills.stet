@@ -75,6 +75,11 @@ pub fn cancel(member: Member, edit tx: Tx, card: Card) {
     """)
 }
 
+// It has one row from when a card joins as `emptied` until its bin is first delivered.
+pub fn open_first_fill(member: Member, card: Card) -> sql.Rows<Refills> {
+  open_refill(member, card).read_only().where("is_first_fill")
+}
+
 fn open_refill(member: Member, card: Card) -> sql.Writable<Refills> {
   access.refills(member).where("card_code = {card.code} and status = 'open'")
 }

@@ -46,13 +46,15 @@ fn scan_card(member: Member, edit tx: Tx, code: Code, new: NewScan) -> Scanned {
   scan = Scan { stage: new.stage, at: new.scanned_at }
   was_listed = is_listed(member, edit tx, before, scan)
   (outcome, card) = cards.apply_scan(member, edit tx, before, scan, was_listed)
+
+  // This goes by the refill as the scan found it, so it comes before a delivery closes that.
+  if outcome is :ordered | :moved { missing.record_move(member, edit tx, before, scan) }
   match outcome {
     :ordered => refills.order(member, edit tx, card)
     :moved => refills.record_step(member, edit tx, card)
     :repeated | :stale => {}
   }
 
-  if outcome is :ordered | :moved { missing.record_move(member, edit tx, before, scan) }
   tx.execute("""
     insert into {access.scans(member).under_parent(card.id)} (account_id, stage, scanned_at, outcome)
     values ({member.id}, {scan.stage}, {scan.at}, {outcome})
