@@ -56,6 +56,36 @@ test "a reduction breaks a tie by code, in ASCII order" {
   })
 }
 
+test "a reduction first takes the bin that's likeliest to be lost" {
+  with_server(() => {
+    bolts = loop_of("A B C")
+    _ = bolts.factory.scan("A", "emptied", yesterday(7))
+    for i, code in ["B", "C"] {
+      _ = bolts.factory.scan(code, "emptied", yesterday(8 + i))
+      bolts.factory.bring_back(code, yesterday(8 + i, 30))
+    }
+
+    for i, code in ["B", "C"] { _ = bolts.factory.scan(code, "emptied", yesterday(10 + i)) }
+    expect reduced(bolts.reduce(1)) == (["A", "C"], 1)
+  })
+}
+
+test "how often a bin was overtaken counts before its stage and its time" {
+  with_server(() => {
+    bolts = loop_of("A B C D E")
+    _ = bolts.factory.scan("A", "emptied", yesterday(7))
+    _ = bolts.factory.scan("A", "collected", yesterday(7, 30))
+    for i, code in ["B", "C", "D", "E"] {
+      _ = bolts.factory.scan(code, "emptied", yesterday(8 + i))
+    }
+
+    for i, code in ["B", "D"] { bolts.factory.bring_back(code, yesterday(12 + i)) }
+    expect ["A", "C", "E"].map(code => bolts.factory.get("cards/{code}").int_at("overtaken"))
+      == [2, 1, 0]
+    expect reduced(bolts.reduce(1)) == (["A", "C", "E"], 2)
+  })
+}
+
 test "a reduction neither counts nor takes a missing card" {
   with_server(() => {
     bolts = loop_of("A B C D E")
