@@ -39,6 +39,7 @@ fn Card.is_missing(self) -> Bool { not @is_retired and @overtaken >= missing_aft
 fn Card.is_in_use(self) -> Bool { not @is_retired and not @is_missing() }
 
 fn Card.is_taken_before(self, other: Card) -> Bool {
+  if @overtaken != other.overtaken { return @overtaken > other.overtaken }
   if @stage != other.stage { return @stage == :emptied }
   if @since != other.since { @since > other.since } else { @code < other.code }
 }

@@ -86,6 +86,13 @@ fn choose(in_use: [Card], bins: Bins) -> List<Card> {
     result.count(it => it == card) <= in_use.count(it => it == card)
   }
 
+  // The line isn't left with an empty bin that's likelier to be lost than one that's taken.
+  claim every left in in_use {
+    if is_empty(left) and not result.has(left) {
+      every card in result { left.overtaken <= card.overtaken }
+    }
+  }
+
   // They're in order, and no empty bin that's left should have gone before one that's taken.
   claim every i in 1..result.size { not goes_before(result[i], result[i - 1]) }
   claim every left in in_use {
