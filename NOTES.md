@@ -18,6 +18,7 @@
 11. The cards in a reduction's `retired`, and their refills, are all that it changes.
 12. No reduction is recommended from a period in which the line really waited, by its calendar.
 13. No scan of a first fill counts against another card.
+14. A reduction never retires a card while it leaves an empty bin in use that was overtaken more often.
 
 ## Other rules
 - A time more than a minute ahead of the server's clock is refused, as is one before year 0 in UTC. A scanner whose clock is behind has its scans taken as stale, if that dates them before the card's last move.

@@ -82,7 +82,7 @@ The 409 is `out_of_order`, and asks for the missed step to be scanned first. The
 
 **After a shortage.** The scans can't tell what a starved line needs. So while `real_waiting_seconds` is above 0, advice that would be `reduce` after all of those checks is `keep`, with `recommended_bins` equal to `bins_in_use`, and `kept_for_strays` 0. Other advice stays as it is.
 
-**Carrying out a reduction.** `POST /loops/:id/reduce` retires cards, and cancels their refills, until the loop has no more than `bins` in use. That needn't be the recommended number. Missing cards are neither counted nor taken. It takes `emptied` cards before `collected` ones, the latest `since` first within a stage, and in a tie goes by `code` in ASCII order. The reply has `retired`, which is the codes in the order that they were taken, and `bins_in_use` as the loop then stands. It never takes a full bin. So if too few are empty, the reply is still 200, but `bins_in_use` is above `bins`. Send it again once more have been emptied.
+**Carrying out a reduction.** `POST /loops/:id/reduce` retires cards, and cancels their refills, until the loop has no more than `bins` in use. That needn't be the recommended number. Missing cards are neither counted nor taken. Of the empty bins, it takes the highest `overtaken` first. Among equals it takes `emptied` cards before `collected` ones, the latest `since` first within a stage, and in a tie goes by `code` in ASCII order. The reply has `retired`, which is the codes in the order that they were taken, and `bins_in_use` as the loop then stands. It never takes a full bin. So if too few are empty, the reply is still 200, but `bins_in_use` is above `bins`. Send it again once more have been emptied.
 
 NOTES.md has the finer rules.
 
@@ -117,7 +117,7 @@ Each proof takes it that the request isn't refused, and that the right data was 
 
 **Proved of carrying out a reduction:**
 - It never takes a loop below the number asked for, and never takes a full bin. It takes all of the extra bins, or all of the empty ones if those are fewer.
-- It takes them in the order above, and leaves no empty bin that should have gone first.
+- It takes them in the order above, and leaves no empty bin that should have gone first. So it never retires a card while it leaves an empty bin in use that was overtaken more often.
 - It retires exactly the cards in `retired`, each as if it were retired by hand, and does nothing else. `bins_in_use` is the number that are left.
 
 **Proved of the stock:** each active card is counted once, under its own stage, and a stage's parts are those in its full bins that aren't missing.

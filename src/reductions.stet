@@ -73,8 +73,9 @@ fn load_in_use(member: Member, edit tx: Tx, parts_loop: Loop) -> List<Card> {
     """)
 }
 
-// Returns the cards to retire, starting with those that the supplier has done least for. Only an
-// empty bin's card can be retired, so there may be too few to get down to `bins`.
+// Returns the cards to retire, starting with the likeliest to be lost, and then those that the
+// supplier has done least for. Only an empty bin's card can be retired, so there may be too few to
+// get down to `bins`.
 fn choose(in_use: [Card], bins: Bins) -> List<Card> {
   // The line is never left with fewer bins than were asked for, and loses none that has parts.
   claim result.is_empty() or in_use.size - result.size >= bins
@@ -107,7 +108,7 @@ fn choose(in_use: [Card], bins: Bins) -> List<Card> {
   var empties = in_use.filter(card => card.state.value.stage.is_empty)
   empties.sort_by(card => {
     state = card.state.value
-    (Int(state.stage), -state.since.micros(), card.code[..])
+    (-card.overtaken, Int(state.stage), -state.since.micros(), card.code[..])
   })
 
   empties.truncate(in_use.size - bins)
@@ -118,6 +119,7 @@ spec fn is_empty(card: Card) -> Bool { card.state.value.stage is :emptied | :col
 
 // The order of two empty bins.
 spec fn goes_before(card: Card, other: Card) -> Bool {
+  if card.overtaken != other.overtaken { return card.overtaken > other.overtaken }
   (ours, theirs) = (card.state.value, other.state.value)
   if ours.stage != theirs.stage { return ours.stage == :emptied }
   if ours.since != theirs.since { ours.since > theirs.since } else { card.code < other.code }
