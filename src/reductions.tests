@@ -222,6 +222,23 @@ test "a reduction takes a loop of 1,000 cards down to one" {
   })
 }
 
+test "one call retires at most 1,000 cards, and its retry gets the same reply" {
+  set_time_limit(5m)
+  with_server(() => {
+    bolts = add_factory().add_loop()
+    codes = List.filled_by(1002, i => "x".repeat(60) + i.zero_pad(4))
+    for code in codes { _ = bolts.add_card(code, "emptied") }
+
+    engineer = bolts.factory.engineer.with_header("idempotency-key", "bolts-down-to-one")
+    for _ in 0..2 {
+      expect reduced(bolts.reduce_as(engineer, 1)) == (copy codes[..1000], 2)
+      expect bolts.factory.refilled("status=open") == copy codes[1000..]
+    }
+
+    expect reduced(bolts.reduce(1)) == ([codes[1000]], 1)
+  })
+}
+
 test "a reduction that's refused changes no card" {
   with_server(() => {
     bolts = half_empty_loop()

@@ -27,7 +27,7 @@ class Service:
         self.port = port
         self.url = f"http://127.0.0.1:{port}"
 
-    def call(self, token, path, body=None, method=None):
+    def call(self, token, path, body=None, method=None, key=None):
         """By default sends a POST if there's a body, or else a GET. Raises unless it gets a 2xx."""
         request = urllib.request.Request(
             self.url + path,
@@ -35,6 +35,8 @@ class Service:
             headers={"Authorization": f"Bearer {token}", "Content-Type": "application/json"},
             method=method,
         )
+        if key:
+            request.add_header("Idempotency-Key", key)
         opener = urllib.request.build_opener(urllib.request.ProxyHandler({}))
         with opener.open(request, timeout=120) as reply:
             return json.load(reply)
