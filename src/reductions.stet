@@ -33,6 +33,10 @@ fn reduce(engineer: Engineer, edit tx: Tx, id: Int, body: http.Later<Target>) ->
       and result.bins_in_use == loaded.size - result.retired.size
   }
 
+  // A retry gets the first reply only if that's within 1 MiB. Each code has two quotes and a comma,
+  // and the rest is under 100 bytes.
+  claim if succeeds { result.retired.sum(code => code.size + 3) + 100 <= 1 << 20 }
+
   // It retires exactly the cards that it names, and writes nothing else.
   claim if succeeds {
     every code in result.retired { cards.retire(_, _, code) returned _ }
@@ -48,7 +52,13 @@ fn reduce(engineer: Engineer, edit tx: Tx, id: Int, body: http.Later<Target>) ->
   parts_loop = loops.find(engineer.member, edit tx, id)
   in_use = load_in_use(engineer.member, edit tx, parts_loop)
   taken = choose(in_use, bins)
-  for card in taken { _ = cards.retire(engineer, edit tx, card.code) }
+  for index, card in taken {
+    invariant every done in taken[..index] { done.code.size <= 64 }
+    invariant every cards.retire(_, _, code) returned _ { taken.map(it => it.code).has(code) }
+
+    _ = cards.retire(engineer, edit tx, card.code)
+  }
+
   Reduced { retired: taken.map(card => card.code), bins_in_use: in_use.size - taken.size }
 }
 
