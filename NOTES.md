@@ -1,7 +1,6 @@
 # Notes
 
 ## Open questions
-- **What should a reduction do when too few bins are empty?** The ticket has it retire as many cards as it takes, but SPEC.md retires a card only when its bin is empty (rule 3), and that rule is kept. So it takes the `emptied` and `collected` cards and stops. The reply is still 200, with `bins_in_use` above the number asked for, and the engineer sends it again as more bins are emptied. It could instead refuse the whole call, or remember the number and retire cards as they're emptied.
 - **Should real waiting also clear `kept_for_strays` when the strays alone already make the advice `keep`?** The ticket changes only what would be `reduce`, and leaves other advice unchanged. So such a `keep` still shows its `kept_for_strays`, though the waiting would have kept those bins too.
 
 ## Rules that must always hold

@@ -82,7 +82,7 @@ The 409 is `out_of_order`, and asks for the missed step to be scanned first. The
 
 **After a shortage.** The scans can't tell what a starved line needs. So while `real_waiting_seconds` is above 0, advice that would be `reduce` after all of those checks is `keep`, with `recommended_bins` equal to `bins_in_use`, and `kept_for_strays` 0. Other advice stays as it is.
 
-**Carrying out a reduction.** `POST /loops/:id/reduce` retires cards, and cancels their refills, until the loop has no more than `bins` in use. That needn't be the recommended number. Missing cards are neither counted nor taken. Of the empty bins, it takes the highest `overtaken` first. Among equals it takes `emptied` cards before `collected` ones, the latest `since` first within a stage, and in a tie goes by `code` in ASCII order. The reply has `retired`, which is the codes in the order that they were taken, and `bins_in_use` as the loop then stands. It never takes a full bin. So if too few are empty, the reply is still 200, but `bins_in_use` is above `bins`. Send it again once more have been emptied.
+**Carrying out a reduction.** `POST /loops/:id/reduce` retires cards, and cancels their refills, until the loop has no more than `bins` in use. That needn't be the recommended number. Missing cards are neither counted nor taken. Of the empty bins, it takes the highest `overtaken` first. Among equals it takes `emptied` cards before `collected` ones, the latest `since` first within a stage, and in a tie goes by `code` in ASCII order. The reply has `retired`, which is the codes in the order that they were taken, and `bins_in_use` as the loop then stands. It never takes a full bin, or more than 1,000 cards. So if too few are empty, or more should go, the reply is still 200, but `bins_in_use` is above `bins`. Send it again to take more, once they're empty.
 
 NOTES.md has the finer rules.
 
@@ -99,7 +99,8 @@ NOTES.md has the finer rules.
 - **Deliveries that are scanned late look like waiting,** and raise the advice.
 - **A stray that was overtaken before a stoppage can hide part of it.**
 - **A period with too many trips is 507.** A million in one loop are answered, and about 1.5 million aren't, so ask for fewer `days`.
-- **A reduction holds up its factory's scans,** by about a second for each 1,000 cards that it retires. One that takes over 30 s is 503 and changes nothing, so make it in several steps.
+- **One call retires at most 1,000 cards,** the first in its order. To take the rest, send it again under a new `Idempotency-Key`, or none.
+- **A reduction holds up its factory's scans,** by about a second if it retires 1,000 cards.
 - **Time zones are built into the program.** If a country changes its clocks' rules, build it again with a newer Stet.
 - **A supplier can tell from its own ids** how many loops, accounts and factories were set up earlier, and from its loops' `calendar_id` how many calendars.
 - **Nothing limits how many requests an account sends.**
@@ -116,9 +117,10 @@ Each proof takes it that the request isn't refused, and that the right data was 
 - A refill is ordered only for a new card, or for one that a scan has just emptied.
 
 **Proved of carrying out a reduction:**
-- It never takes a loop below the number asked for, and never takes a full bin. It takes all of the extra bins, or all of the empty ones if those are fewer.
+- It never takes a loop below the number asked for, and never takes a full bin. It takes all of the extra bins, all of the empty ones or 1,000, whichever is fewest.
 - It takes them in the order above, and leaves no empty bin that should have gone first. So it never retires a card while it leaves an empty bin in use that was overtaken more often.
 - It retires exactly the cards in `retired`, each as if it were retired by hand, and does nothing else. `bins_in_use` is the number that are left.
+- The codes in its reply fit in the 1 MiB that's kept for a retry. That a retry gets that reply is only tested.
 
 **Proved of the stock:** each active card is counted once, under its own stage, and a stage's parts are those in its full bins that aren't missing.
 

@@ -83,6 +83,9 @@ fn load_in_use(member: Member, edit tx: Tx, parts_loop: Loop) -> List<Card> {
     """)
 }
 
+// This keeps a reply small enough to be kept for a retry.
+const max_retired = 1000
+
 // Returns the cards to retire, starting with the likeliest to be lost, and then those that the
 // supplier has done least for. Only an empty bin's card can be retired, so there may be too few to
 // get down to `bins`.
@@ -91,8 +94,10 @@ fn choose(in_use: [Card], bins: Bins) -> List<Card> {
   claim result.is_empty() or in_use.size - result.size >= bins
   claim every card in result { is_empty(card) }
 
-  // It takes all of the extra bins, or all of the empty ones if those are fewer, and none twice.
-  claim result.size == min(max(in_use.size - bins, 0), in_use.count(card => is_empty(card)))
+  // It takes all of the extra bins, all of the empty ones or 1,000, whichever is fewest, and none
+  // twice.
+  spec extra = max(in_use.size - bins, 0)
+  claim result.size == min(min(extra, in_use.count(card => is_empty(card))), 1000)
   claim every card: Card {
     result.count(it => it == card) <= in_use.count(it => it == card)
   }
@@ -121,7 +126,7 @@ fn choose(in_use: [Card], bins: Bins) -> List<Card> {
     (-card.overtaken, Int(state.stage), -state.since.micros(), card.code[..])
   })
 
-  empties.truncate(in_use.size - bins)
+  empties.truncate(min(in_use.size - bins, max_retired))
   empties
 }
 
