@@ -68,9 +68,9 @@ The rest are under `/factories/:factory`, where a GET shows the factory. A suppl
 
 The 409 is `out_of_order`, and asks for the missed step to be scanned first. Then scan the refused step anew, with a later time, since a retry with its first time would be `stale`.
 
-**Missing cards.** A card is overtaken when another reaches its stage more than `batch_seconds` after it did, and leaves first. After `missing_after` of those it's missing, until it moves, is found or is retired. A card on its first fill overtakes nothing, up to and including the scan that delivers it, though it can be overtaken.
+**Missing cards.** A card is overtaken when another reaches its stage more than `batch_seconds` after it did, and leaves first. After `missing_after` of those it's missing, until it moves, is found or is retired. A missing card stays in its stage, but its parts aren't counted as stock, and its bin isn't one of those in use. A card on its first fill overtakes nothing, up to and including the scan that delivers it, though it can be overtaken.
 
-**Recommendations.** The replay empties each bin when it really was emptied, and brings it back when it really came. The line waits whenever all of the bins are away. The `action` is `increase` if the bins in use would have left it waiting, and `reduce` if there are more than the fewest that never wait plus `spare_bins`. Both recommend that sum. Otherwise it's `keep`, or `too_few_trips`. `replays` shows the waits with numbers of bins near today's and the recommended one. Nothing changes until the engineer adds or retires cards.
+**Recommendations.** The replay empties each bin when it really was emptied, and brings it back when it really came. The line waits whenever all of the bins are away. The `action` is `increase` if the bins in use would have left it waiting, and `reduce` if there are more than the fewest that never wait plus `spare_bins`. Both recommend that sum. Otherwise it's `keep`. But `reduce` and `keep` need 10 finished trips in the period, and at least one for each bin in use, and are `too_few_trips` without them. An increase needs only that a bin was consumed. `replays` shows the waits with numbers of bins near today's and the recommended one. Nothing changes until the engineer adds or retires cards.
 
 **Strays.** A bin is stray if its card is missing, or had been overtaken when it was retired. The replay gives its undelivered trip the median time, so that a loss isn't taken for slow supply. That can hide a stoppage, so a reduction is checked against a second count, in which a stray is away until it was first overtaken, or for the median time if that's longer. The advice is `reduce` to the fewest bins that never wait in that count plus `spare_bins`, if that's below `bins_in_use`, and otherwise `keep`. `kept_for_strays` is how many more bins are recommended than without this check. The check never asks for an increase, and doesn't change the waits in `replays`.
 
@@ -80,9 +80,9 @@ The 409 is `out_of_order`, and asks for the missed step to be scanned first. The
 
 **The replay by a calendar.** A line that waits uses parts more slowly, so this replay leaves the real waiting out. It takes the same trips, in their real order, with the shorter by the wall clock first in a tie. From one emptying to the next, the line runs for the working time between them, less the real waiting. Each bin is away for its own trip's working time. When an emptying leaves all of the bins away, the line stops until one is back, which puts off every later emptying. `waits` counts those stops, and `waiting_seconds` adds them up. The advice comes from this replay, but a reduction is checked against both counts by the wall clock too. It goes to the largest of the three numbers, with spares, or becomes `keep` if that isn't below `bins_in_use`. `kept_for_strays` is still the difference that the second count alone makes.
 
-**After a shortage.** The scans can't tell what a starved line needs. So while `real_waiting_seconds` is above 0, advice that would be `reduce` after all of those checks is `keep`, with `recommended_bins` equal to `bins_in_use`, and `kept_for_strays` 0. Other advice stays as it is.
+**After a shortage.** The scans can't tell what a starved line needs. So while `real_waiting_seconds` is above 0, advice that would be `reduce` after all of those checks is `keep`, with `recommended_bins` equal to `bins_in_use`, and `kept_for_strays` 0. Other advice stays as it is. So if the strays alone make the advice `keep`, it still shows its `kept_for_strays` beside the real waiting.
 
-**Carrying out a reduction.** `POST /loops/:id/reduce` retires cards, and cancels their refills, until the loop has no more than `bins` in use. That needn't be the recommended number. Missing cards are neither counted nor taken. Of the empty bins, it takes the highest `overtaken` first. Among equals it takes `emptied` cards before `collected` ones, the latest `since` first within a stage, and in a tie goes by `code` in ASCII order. The reply has `retired`, which is the codes in the order that they were taken, and `bins_in_use` as the loop then stands. It never takes a full bin, or more than 1,000 cards. So if too few are empty, or more should go, the reply is still 200, but `bins_in_use` is above `bins`. Send it again to take more, once they're empty.
+**Carrying out a reduction.** `POST /loops/:id/reduce` retires cards, and cancels their refills, until the loop has no more than `bins` in use. That needn't be the recommended number. Missing cards are neither counted nor taken. Of the empty bins, it takes the highest `overtaken` first. Among equals it takes `emptied` cards before `collected` ones, the latest `since` first within a stage, and in a tie goes by `code` in ASCII order. The reply has `retired`, which is the codes in the order that they were taken, and `bins_in_use` as the loop then stands. It never takes a full bin, or more than 1,000 cards. So if too few are empty, or more should go, the reply is still 200, but `bins_in_use` is above `bins`. Send it again to take more, once they're empty. That needs a new `Idempotency-Key`, or none, since a retry under the same key gets the first reply, and retires nothing more.
 
 NOTES.md has the finer rules.
 
@@ -91,6 +91,7 @@ NOTES.md has the finer rules.
 - **Scanners need right clocks.** A second `emptied` scan that first arrives after a delivery that's dated before it counts as a real emptying.
 - **Empty means empty by the last scan.** So a `collected` card may be retired, even if the supplier has filled its bin without a scan.
 - **A full bin that's lost can't be retired.** Leave its card missing, and add another. Don't scan it on, which distorts the replay.
+- **A card can't be moved to another loop,** and its factory can't use its code again, even once it's retired.
 - **Empties that are held back count as away** until they're retired, if nothing overtakes them first. So retire each card as its bin is emptied.
 - **The line is taken to use its oldest bin first,** and to wait whenever it has no full bin. Without a calendar, that's even at night.
 - **A starved loop may need several increases,** even with a calendar.
