@@ -91,6 +91,7 @@ NOTES.md has the finer rules.
 - **Scanners need right clocks.** A second `emptied` scan that first arrives after a delivery that's dated before it counts as a real emptying.
 - **Empty means empty by the last scan.** So a `collected` card may be retired, even if the supplier has filled its bin without a scan.
 - **A full bin that's lost can't be retired.** Leave its card missing, and add another. Don't scan it on, which distorts the replay.
+- **A lost full bin is in use again** if it's marked found, if it's used, or if `missing_after` is raised enough. Its whole stay then counts as time at the line. That can erase real waiting, and bring a reduction to too few bins.
 - **A card can't be moved to another loop,** and its factory can't use its code again, even once it's retired.
 - **Empties that are held back count as away** until they're retired, if nothing overtakes them first. So retire each card as its bin is emptied.
 - **The line is taken to use its oldest bin first,** and to wait whenever it has no full bin. Without a calendar, that's even at night.
@@ -98,10 +99,14 @@ NOTES.md has the finer rules.
 - **Any real waiting in the period holds a reduction back.** To be advised one after a shortage, ask only for the `days` since then. Without a calendar, real waiting holds no reduction back.
 - **A calendar applies to the whole period as it stands now.** After changing its shifts, ask only for the `days` since then.
 - **Deliveries that are scanned late look like waiting,** and raise the advice.
+- **Deliveries that are dated early shorten trips,** and can bring a reduction.
+- **A card on its first fill is in use, but isn't replayed as away.** So without a calendar, a reduction can be advised while every bin is empty.
 - **A stray that was overtaken before a stoppage can hide part of it.**
 - **A period with too many trips is 507.** A million in one loop are answered, and about 1.5 million aren't, so ask for fewer `days`.
+- **A page of recommendations for very busy loops can be 504.** Ask for fewer `days` or a smaller `limit`.
 - **One call retires at most 1,000 cards,** the first in its order. To take the rest, send it again under a new `Idempotency-Key`, or none.
 - **A reduction holds up its factory's scans,** by about a second if it retires 1,000 cards.
+- **One factory's heavy reports or reductions can hold up another's scans.**
 - **Time zones are built into the program.** If a country changes its clocks' rules, build it again with a newer Stet.
 - **A supplier can tell from its own ids** how many loops, accounts and factories were set up earlier, and from its loops' `calendar_id` how many calendars.
 - **Nothing limits how many requests an account sends.**
