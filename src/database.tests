@@ -5,7 +5,7 @@ import server/db
 import server/scenarios
 import server/test_db
 import ./main as service
-import ./scene { TestLoop, add_factory, minute, staff_factory, test_keys, with_server }
+import ./scene { TestLoop, add_factory, hour, minute, staff_factory, test_keys, with_server }
 
 with scenarios, Keys, KeyChecks = test_keys()
 
@@ -160,10 +160,10 @@ test "a stray that was first overtaken before such times were kept takes the med
     for i in 0..5 { _ = bolts.add_card("bin{i}") }
 
     // These overtake it too, but none of them was the first to.
-    for i in 0..10 { factory.trip("bin{i % 5}", 60 * (i + 1), 30) }
+    for i in 0..10 { factory.trip("bin{i % 5}", (i + 1) * hour, 30) }
     expect factory.get("missing").text_at("items.0.code") == "old"
     if each(false, true) { _ = factory.retire("old") }
-    reply = factory.get("loops/1/recommendation")
+    reply = bolts.recommendation()
     expect reply.int_at("recommended_bins") == 3 and reply.int_at("kept_for_strays") == 0
   })
 }
@@ -187,7 +187,7 @@ test "a card keeps the time when it joined on a full bin, and so does an old one
   test_db.run(service.main, Migrations.steps[..26], inserts: [cards_without_joinings], () => {
     factory = staff_factory(1, "North")
     nuts = factory.add_loop("nuts")
-    _ = nuts.add_card("full", since: 60)
+    _ = nuts.add_card("full", since: hour)
     _ = nuts.add_card("empty", "emptied")
     for code in ["unmoved", "full"] { factory.trip(code, 1000, 30) }
     expect test_db.rows("""
@@ -206,6 +206,6 @@ test "an old card was at the line from the period's start, unless its joining is
     if each(false, true) { factory.trip("unmoved", 1000, 30) }
 
     // The line had no bin from 11:00 to 13:00.
-    expect factory.get("loops/1/recommendation").int_at("real_waiting_seconds") == 7200
+    expect bolts.recommendation().int_at("real_waiting_seconds") == 7200
   })
 }

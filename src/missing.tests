@@ -1,7 +1,9 @@
 import keys { KeyChecks }
 import tasks
-import server/scenarios { wait }
-import ./scene { TestFactory, add_factory, column, test_keys, with_server }
+import server/scenarios
+import ./scene {
+  TestFactory, add_factory, column, hour, skip_to_hour_200, summary, test_keys, with_server,
+}
 
 with scenarios, Keys, KeyChecks = test_keys()
 
@@ -98,15 +100,13 @@ test "moves made at once each count once, and only against active cards in their
   })
 }
 
-const hour = 60
-
 fn all_overtaken(factory: TestFactory) -> List<Int> {
   factory.cards("").map(code => overtaken(factory, code))
 }
 
 test "following an increase with empty new cards makes no old card missing" {
   with_server(() => {
-    wait(200h - 7 * 24h)
+    skip_to_hour_200()
     factory = add_factory()
     bolts = factory.add_loop()
     _ = bolts.set("spare_bins", 2)
@@ -115,7 +115,7 @@ test "following an increase with empty new cards makes no old card missing" {
     factory.warm_up(old_cards)
     for i, code in old_cards { _ = factory.scan(code, "emptied", (192 + i) * hour) }
     for code in ["A", "B"] { _ = factory.scan(code, "collected", 196 * hour) }
-    expect bolts.advice() == "increase 4 to 7"
+    expect summary(bolts.recommendation()) == "increase 4 to 7"
 
     for code in new_cards { _ = bolts.add_card(code, "emptied", 197 * hour) }
     for (stage, at) in [("filled", 198), ("delivered", 199)] {
@@ -124,7 +124,7 @@ test "following an increase with empty new cards makes no old card missing" {
       }
 
       expect all_overtaken(factory) == [0, 0, 0, 0, 0, 0, 0] and missing_in(factory) == []
-      expect bolts.advice() == "keep 7 to 7"
+      expect summary(bolts.recommendation()) == "keep 7 to 7"
     }
   })
 }

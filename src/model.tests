@@ -4,7 +4,9 @@ import json
 import keys { KeyChecks }
 import random
 import server/scenarios
-import ./scene { TestFactory, TestLoop, add_factory, calendar_json, column, test_keys, with_server }
+import ./scene {
+  TestFactory, TestLoop, add_factory, calendar_json, column, hour, now, test_keys, with_server,
+}
 
 with scenarios, Keys, KeyChecks = test_keys()
 
@@ -31,8 +33,7 @@ data Model {
   stays: List<Stay> = [],
 }
 
-const now = 7 * 24 * 60
-const day_ago = now - 24 * 60
+const day_ago = now - 24 * hour
 const missing_after = 2
 
 fn Card.is_missing(self) -> Bool { not @is_retired and @overtaken >= missing_after }

@@ -2,13 +2,13 @@ import keys { KeyChecks }
 import tasks
 import server/scenarios
 import server/test_db
-import ./scene { TestLoop, add_account, add_factory, reduced, test_keys, with_server }
+import ./scene { TestLoop, add_account, add_factory, hour, now, reduced, test_keys, with_server }
 
 with scenarios, Keys, KeyChecks = test_keys()
 
-const now = 7 * 24 * 60  // The scene begins at 09:00.
-
-fn yesterday(hour: Int, minute: Int = 0) -> Int { now + (hour - 24 - 9) * 60 + minute }
+fn yesterday(hour_of_day: Int, minute: Int = 0) -> Int {
+  now + (hour_of_day - 24 - 9) * hour + minute
+}
 
 fn loop_of(codes: Str) -> TestLoop {
   bolts = add_factory().add_loop()
@@ -120,20 +120,14 @@ test "once the recommended reduction is carried out, the advice is to keep the r
     bolts = loop_of(codes.join(" "))
     for i in 0..15 {
       at = yesterday(7 + i)
-      if i >= 3 {
-        for stage in ["filled", "delivered"] {
-          _ = bolts.factory.scan(codes[(i - 3) % 8], stage, at)
-        }
-      }
-
+      if i >= 3 { bolts.factory.bring_back(codes[(i - 3) % 8], at) }
       if i < 12 { _ = bolts.factory.scan(codes[i % 8], "emptied", at) }
     }
 
     for i, code in ["E", "F", "G"] { _ = bolts.factory.scan(code, "emptied", now - 3 + i) }
-    expect bolts.advice() == "reduce 8 to 5"
+    bolts.expect_advice("reduce 8 to 5")
     expect reduced(bolts.reduce(5)) == (["G", "F", "E"], 5)
-    expect bolts.advice() == "keep 5 to 5"
-    expect bolts.factory.get("loops/{bolts.id}/recommendation").int_at("bins_consumed") == 15
+    bolts.expect_advice("keep 5 to 5", [("bins_consumed", 15)])
   })
 }
 

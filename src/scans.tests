@@ -2,7 +2,7 @@ import keys { KeyChecks }
 import random
 import tasks
 import server/scenarios
-import ./scene { add_account, add_factory, column, minute, test_keys, with_server }
+import ./scene { add_account, add_factory, column, minute, now, test_keys, with_server }
 
 with scenarios, Keys, KeyChecks = test_keys()
 
@@ -189,7 +189,7 @@ test "a refused scan changes nothing" {
     expect factory.scan_as(rival, "A", "collected", 10).status() == 404
     expect factory.scan_as(factory.supplier, "A", "emptied", 10).status() == 403
     expect factory.scan("A", "filled", 10).text_at("code") == "out_of_order"
-    expect factory.scan("A", "emptied", 7 * 24 * 60 + 5).text_at("field") == "scanned_at"
+    expect factory.scan("A", "emptied", now + 5).text_at("field") == "scanned_at"
     expect factory.get("cards/A").body == card and factory.refilled("") == []
   })
 }

@@ -3,7 +3,7 @@
 import json
 import keys { FakeKeys }
 import server/db { Schema }
-import server/scenarios { Reply, TestClient, as_user }
+import server/scenarios { Reply, TestClient, as_user, wait }
 import server/test_db
 import ./database
 import ./main as service
@@ -85,6 +85,12 @@ pub fn TestLoop.set(self, setting: Str, value: Int) -> Reply {
 // Tests date their scans in minutes from a week before the scene begins.
 pub fn minute(n: Int) -> Moment { Moment.from_seconds(1_803_286_800) + n * 1m }
 
+pub const hour = 60
+pub const now = 7 * 24 * hour  // The scene begins at 09:00 on a Monday.
+
+// Waits until minute 0 was 200 hours ago, for a story that's longer than a week. Call it first.
+pub fn skip_to_hour_200() { wait(minute(200 * hour) - minute(now)) }
+
 pub fn TestLoop.add_card(self, code: Str, stage: Str = "delivered", since: Int = 0) -> Reply {
   body = json.object().put("code", code).put("stage", stage).put("since", minute(since)).finish()
   @factory.engineer.post("{@path}/cards", body)
@@ -119,9 +125,22 @@ pub fn TestFactory.retire(self, code: Str) -> Reply {
   @engineer.post("{@path}/cards/{code}/retire", "")
 }
 
-pub fn TestLoop.advice(self) -> Text {
-  reply = @factory.engineer.get("{@path}/recommendation")
+pub fn TestLoop.recommendation(self, query: Str = "") -> Reply {
+  @factory.engineer.get("{@path}/recommendation?{query}")
+}
+
+// Returns a recommendation's advice, as in "reduce 6 to 4".
+pub fn summary(reply: Reply) -> Text {
   "{reply.text_at("action")} {reply.int_at("bins_in_use")} to {reply.int_at("recommended_bins")}"
+}
+
+// `numbers` are other fields of the reply, which also has to be first in the factory's list. While
+// a replay waits for an overdue bin, no two replies have the same seconds, so use `summary` then.
+pub fn TestLoop.expect_advice(self, advised: Str, numbers: [(Text, Int)] = [], query: Str = "") {
+  reply = @recommendation(query)
+  expect summary(reply) == advised
+  for (field, number) in numbers { expect (field, reply.int_at(field)) == (field, number) }
+  expect @factory.get("recommendations?{query}").json_at("items.0") == reply.body
 }
 
 pub fn TestLoop.reduce_as(self, client: TestClient, bins: Int) -> Reply {
@@ -136,25 +155,32 @@ pub fn reduced(reply: Reply) -> (List<Text>, Int) {
   (json.decode<List<Text>>(reply.json_at("retired")), reply.int_at("bins_in_use"))
 }
 
+// Scans a card, and expects that to move it.
+pub fn TestFactory.move(self, code: Str, stage: Str, at: Int) {
+  reply = @scan(code, stage, at)
+  expect reply.text_at("outcome") == if stage == "emptied" { "ordered" } else { "moved" }
+  expect reply.text_at("card.stage") == stage
+}
+
 // Takes a bin from the line and back again, with no scan as it's filled.
 pub fn TestFactory.trip(self, code: Str, start: Int, minutes: Int) {
-  expect @scan(code, "emptied", start).text_at("outcome") == "ordered"
-  expect @scan(code, "collected", start + 1).text_at("outcome") == "moved"
-  expect @scan(code, "delivered", start + minutes).text_at("outcome") == "moved"
+  @move(code, "emptied", start)
+  @move(code, "collected", start + 1)
+  @move(code, "delivered", start + minutes)
 }
 
 // The bin is filled and delivered at that time.
 pub fn TestFactory.bring_back(self, code: Str, at: Int) {
-  for stage in ["filled", "delivered"] {
-    expect @scan(code, stage, at).text_at("outcome") == "moved"
-  }
+  for stage in ["filled", "delivered"] { @move(code, stage, at) }
 }
 
-// The cards make 12 trips in turn, an hour apart, and each takes half an hour.
-pub fn TestFactory.warm_up(self, codes: [Text], start: Int = 60) {
-  for i in 0..12 {
-    code = codes[i % codes.size]
-    expect @scan(code, "emptied", start + 60 * i).text_at("outcome") == "ordered"
-    @bring_back(code, start + 60 * i + 30)
-  }
+// The bin is emptied, and is back half an hour later.
+pub fn TestFactory.quick_trip(self, code: Str, start: Int) {
+  @move(code, "emptied", start)
+  @bring_back(code, start + 30)
+}
+
+// The cards make quick trips in turn, an hour apart.
+pub fn TestFactory.warm_up(self, codes: [Text], start: Int = hour, trips: Int = 12) {
+  for i in 0..trips { @quick_trip(codes[i % codes.size], start + i * hour) }
 }

@@ -2,13 +2,16 @@
 import json
 import keys { KeyChecks }
 import time
-import server/scenarios { Reply, wait }
-import ./scene { TestLoop, add_factory, calendar_json, minute, test_keys, weekdays, with_server }
+import server/scenarios
+import ./scene {
+  TestLoop, add_factory, calendar_json, hour, minute, skip_to_hour_200, test_keys, weekdays,
+  with_server,
+}
 
 with scenarios, Keys, KeyChecks = test_keys()
 
 // Days are counted from the Monday of the week before last.
-fn at(day: Int, hour: Int) -> Int { ((day - 7) * 24 + hour - 9) * 60 }
+fn at(day: Int, hour_of_day: Int) -> Int { ((day - 7) * 24 + hour_of_day - 9) * hour }
 
 fn loop_with(codes: [Text], calendar: Str = calendar_json(), since: Int = at(0, 6)) -> TestLoop {
   factory = add_factory()
@@ -34,27 +37,13 @@ fn send_trips(bolts: TestLoop, trips: [(Text, Int, Int)]) {
   }
 
   for (scanned_at, code, stage) in scans.sorted_by(scan => scan.0) {
-    expect bolts.factory.scan(code, stage, scanned_at).text_at("card.stage") == stage
+    bolts.factory.move(code, stage, scanned_at)
   }
-}
-
-// Both routes have to give the same.
-fn recommendation(bolts: TestLoop, query: Str = "") -> Reply {
-  reply = bolts.factory.engineer.get("{bolts.path}/recommendation?{query}")
-  expect bolts.factory.get("recommendations?{query}").json_at("items.0") == reply.body
-  reply
-}
-
-fn expect_advice(bolts: TestLoop, advised: Str, numbers: [(Text, Int)] = [], query: Str = "") {
-  reply = recommendation(bolts, query)
-  (in_use, recommended) = (reply.int_at("bins_in_use"), reply.int_at("recommended_bins"))
-  expect "{reply.text_at("action")} {in_use} to {recommended}" == advised
-  for (field, number) in numbers { expect (field, reply.int_at(field)) == (field, number) }
 }
 
 // Returns the bins, the waits and their seconds for each replay.
 fn replays(bolts: TestLoop) -> List<(Int, Int, Int)> {
-  reply = recommendation(bolts)
+  reply = bolts.recommendation()
   List.filled_by(reply.int_at("replays.size"), i => {
     run = "replays.{i}"
     (reply.int_at("{run}.bins"), reply.int_at("{run}.waits"), reply.int_at("{run}.waiting_seconds"))
@@ -74,7 +63,7 @@ test "a starved loop is sized in one step" {
     overlapping = "{weekdays},{`{"days":["mon"],"from":"08:00","to":"12:00"}`}"
     bolts = loop_with(["A", "B"], calendar_json(each(copy weekdays, overlapping)))
     starve(bolts, 0)
-    expect_advice(bolts, "increase 2 to 6", [
+    bolts.expect_advice("increase 2 to 6", [
       ("real_waiting_seconds", 32400),
       ("emptied_off_hours", 0),
     ])
@@ -82,9 +71,9 @@ test "a starved loop is sized in one step" {
       == [(1, 6, 86400), (2, 3, 32400), (3, 2, 14400), (4, 1, 3600), (5, 0, 0)]
 
     clear_calendar(bolts)
-    expect_advice(bolts, "increase 2 to 4")
+    bolts.expect_advice("increase 2 to 4")
     for field in ["real_waiting_seconds", "emptied_off_hours"] {
-      expect not recommendation(bolts).contains(field)
+      expect not bolts.recommendation().contains(field)
     }
   })
 }
@@ -94,14 +83,14 @@ test "an engineer who adds enough bins isn't told to take them out again" {
     bolts = loop_with(["A", "B"])
     for day in 0..2 { starve(bolts, day) }
     for code in ["C", "D", "E", "F"] { _ = bolts.add_card(code, since: at(2, 6)) }
-    expect_advice(bolts, "keep 6 to 6", [("real_waiting_seconds", 64800), ("kept_for_strays", 0)])
+    bolts.expect_advice("keep 6 to 6", [("real_waiting_seconds", 64800), ("kept_for_strays", 0)])
 
     clear_calendar(bolts)
-    expect_advice(bolts, "reduce 6 to 4")
+    bolts.expect_advice("reduce 6 to 4")
 
     _ = bolts.set("calendar_id", 1)
     for code in ["G", "H"] { _ = bolts.add_card(code, since: at(2, 6)) }
-    expect_advice(bolts, "keep 8 to 8", [("real_waiting_seconds", 64800), ("kept_for_strays", 0)])
+    bolts.expect_advice("keep 8 to 8", [("real_waiting_seconds", 64800), ("kept_for_strays", 0)])
   })
 }
 
@@ -115,13 +104,11 @@ test "a line with a daily truck keeps the bins that ended its shortage" {
       send_trips(bolts, [("A", at(day, 7), back), ("B", at(day, 8), back)])
     }
 
-    expect_advice(bolts, "increase 2 to 17")
+    bolts.expect_advice("increase 2 to 17")
     for i in 0..27 { _ = bolts.add_card("new{i}", since: at(14, 6)) }
-    expect_advice(bolts, "keep 29 to 29", [("real_waiting_seconds", 756_000)])
+    bolts.expect_advice("keep 29 to 29", [("real_waiting_seconds", 756_000)])
   })
 }
-
-const one_hour = 60
 
 const all_hours: Str =
   `{"days":["mon","tue","wed","thu","fri","sat","sun"],"from":"00:00","to":"24:00"}`
@@ -130,7 +117,7 @@ const six_cards: List<Text> = ["A", "B", "C", "D", "E", "F"]
 
 // The line always works, and its cards joined at minute 0, which is 200 hours ago.
 fn nonstop_loop(codes: [Text]) -> TestLoop {
-  wait(200h - 7 * 24h)
+  skip_to_hour_200()
   loop_with(codes, calendar_json(all_hours), since: 0)
 }
 
@@ -138,18 +125,18 @@ test "any real waiting holds a reduction back, but only in a period that has it"
   with_server(() => {
     bolts = nonstop_loop(["A"])
     factory = bolts.factory
-    _ = factory.scan("A", "emptied", one_hour)
+    _ = factory.scan("A", "emptied", hour)
     for stage in ["filled", "delivered"] {
-      scan = json.object().put("stage", stage).put("scanned_at", minute(one_hour) + 1s).finish()
+      scan = json.object().put("stage", stage).put("scanned_at", minute(hour) + 1s).finish()
       _ = factory.operator.post("{factory.path}/cards/A/scans", scan)
     }
 
     (b_joins, advised, waited) = each((2, "keep 6 to 6", 1), (1, "reduce 6 to 3", 0))
-    _ = bolts.add_card("B", since: b_joins * one_hour)
-    for code in six_cards[2..] { _ = bolts.add_card(code, since: 2 * one_hour) }
-    factory.warm_up(six_cards, 161 * one_hour)
-    expect_advice(bolts, advised, [("real_waiting_seconds", waited)])
-    expect_advice(bolts, "reduce 6 to 3", [("real_waiting_seconds", 0)], "days=2")
+    _ = bolts.add_card("B", since: b_joins * hour)
+    for code in six_cards[2..] { _ = bolts.add_card(code, since: 2 * hour) }
+    factory.warm_up(six_cards, 161 * hour)
+    bolts.expect_advice(advised, [("real_waiting_seconds", waited)])
+    bolts.expect_advice("reduce 6 to 3", [("real_waiting_seconds", 0)], "days=2")
   })
 }
 
@@ -157,22 +144,22 @@ test "bins that are kept for real waiting aren't kept for strays" {
   with_server(() => {
     bolts = nonstop_loop(six_cards)
     bolts.factory.warm_up(six_cards)
-    for i, code in six_cards { _ = bolts.factory.scan(code, "emptied", (21 + i) * one_hour) }
-    for code in six_cards[3..] { bolts.factory.bring_back(code, 171 * one_hour) }
+    for i, code in six_cards { _ = bolts.factory.scan(code, "emptied", (21 + i) * hour) }
+    for code in six_cards[3..] { bolts.factory.bring_back(code, 171 * hour) }
 
     // With five new cards, the strays alone hold the reduction back, and that advice stands.
-    for i in 0..5 { _ = bolts.add_card("new{i}", since: 172 * one_hour) }
-    expect_advice(bolts, "keep 8 to 8", [("kept_for_strays", 3), ("real_waiting_seconds", 522_000)])
+    for i in 0..5 { _ = bolts.add_card("new{i}", since: 172 * hour) }
+    bolts.expect_advice("keep 8 to 8", [("kept_for_strays", 3), ("real_waiting_seconds", 522_000)])
 
-    for i in 5..7 { _ = bolts.add_card("new{i}", since: 172 * one_hour) }
-    expect_advice(bolts, "keep 10 to 10", [
+    for i in 5..7 { _ = bolts.add_card("new{i}", since: 172 * hour) }
+    bolts.expect_advice("keep 10 to 10", [
       ("missing_bins", 3),
       ("kept_for_strays", 0),
       ("real_waiting_seconds", 522_000),
     ])
 
     clear_calendar(bolts)
-    expect_advice(bolts, "reduce 10 to 8", [("kept_for_strays", 3)])
+    bolts.expect_advice("reduce 10 to 8", [("kept_for_strays", 3)])
   })
 }
 
@@ -181,10 +168,10 @@ test "a missing bin wasn't at the line, unless it's found there" {
     bolts = loop_with(["A", "B"])
     _ = bolts.add_card("C", since: at(0, 5))
     starve(bolts, 0)
-    expect_advice(bolts, "increase 2 to 6", [("missing_bins", 1), ("real_waiting_seconds", 32400)])
+    bolts.expect_advice("increase 2 to 6", [("missing_bins", 1), ("real_waiting_seconds", 32400)])
 
     _ = bolts.factory.operator.post("{bolts.factory.path}/cards/C/found", "")
-    expect_advice(bolts, "too_few_trips 3 to 3", [("real_waiting_seconds", 0)])
+    bolts.expect_advice("too_few_trips 3 to 3", [("real_waiting_seconds", 0)])
   })
 }
 
@@ -192,10 +179,10 @@ test "nights, weekends and closed dates aren't waiting" {
   with_server(() => {
     bolts = loop_with(["A"])
     send_trips(bolts, [("A", at(4, 21), at(8, 7))])
-    expect_advice(bolts, "increase 1 to 3", [("real_waiting_seconds", 64800)])
+    bolts.expect_advice("increase 1 to 3", [("real_waiting_seconds", 64800)])
 
     change_calendar(bolts, `{"closed":["2027-02-22"]}`)
-    expect_advice(bolts, "increase 1 to 3", [("real_waiting_seconds", 7200)])
+    bolts.expect_advice("increase 1 to 3", [("real_waiting_seconds", 7200)])
   })
 }
 
@@ -203,7 +190,7 @@ test "bins that are away only overnight leave nobody waiting" {
   with_server(() => {
     bolts = loop_with(["A", "B"])
     send_trips(bolts, [("A", at(0, 22), at(1, 5)), ("B", at(0, 23), at(1, 5))])
-    expect_advice(bolts, "too_few_trips 2 to 2", [
+    bolts.expect_advice("too_few_trips 2 to 2", [
       ("real_waiting_seconds", 0),
       ("emptied_off_hours", 2),
       ("bins_consumed", 2),
@@ -211,7 +198,7 @@ test "bins that are away only overnight leave nobody waiting" {
     expect replays(bolts) == [(1, 0, 0), (2, 0, 0), (3, 0, 0), (4, 0, 0)]
 
     clear_calendar(bolts)
-    expect_advice(bolts, "increase 2 to 4")
+    bolts.expect_advice("increase 2 to 4")
   })
 }
 
@@ -222,21 +209,24 @@ test "a wrong calendar shows, and takes a reduction no further than the wall clo
     codes: List<Text> = ["A", "B", "C", "D", "E", "F", "G", "H"]
     bolts = loop_with(codes, calendar_json(sundays))
     send_trips(bolts, List.filled_by(12, i => (codes[i % 8], at(0, 7 + i), at(0, 10 + i))))
-    expect_advice(bolts, "reduce 8 to 5", [("emptied_off_hours", 12), ("kept_for_strays", 0)])
+    bolts.expect_advice("reduce 8 to 5", [("emptied_off_hours", 12), ("kept_for_strays", 0)])
 
     _ = bolts.set("spare_bins", 4)
-    expect_advice(bolts, "keep 8 to 8", [("kept_for_strays", 0)])
+    bolts.expect_advice("keep 8 to 8", [("kept_for_strays", 0)])
   })
 }
 
 test "waiting goes by the local clock when that changes" {
   with_server(() => {
-    (joining, waited) = each(("2026-10-24T06:00:00Z", 7200), ("2026-03-28T06:00:00Z", 0))
+    (joining, advised, waited) = each(
+      ("2026-10-24T06:00:00Z", "increase 1 to 3", 7200),
+      ("2026-03-28T06:00:00Z", "too_few_trips 1 to 1", 0),
+    )
     since = ((time.parse(joining) else panic("that's a time")) - minute(0)) / 1m
     calendar = calendar_json(`{"days":["sun"],"from":"02:00","to":"03:00"}`, "Europe/Berlin")
     bolts = loop_with(["A"], calendar, since)
-    send_trips(bolts, [("A", since + 6 * 60, since + 54 * 60)])
-    expect recommendation(bolts, "days=366").int_at("real_waiting_seconds") == waited
+    send_trips(bolts, [("A", since + 6 * hour, since + 54 * hour)])
+    bolts.expect_advice(advised, [("real_waiting_seconds", waited)], "days=366")
   })
 }
 
@@ -246,18 +236,16 @@ test "a new card ends a wait when it joins full, or else when its first fill is 
     send_trips(bolts, [("A", at(0, 7), at(0, 20))])
     stage = each("delivered", "emptied")
     _ = bolts.add_card("B", stage, since: at(0, 9))
-    if stage == "emptied" {
-      for step in ["filled", "delivered"] { _ = bolts.factory.scan("B", step, at(0, 12)) }
-    }
+    if stage == "emptied" { bolts.factory.bring_back("B", at(0, 12)) }
 
     send_trips(bolts, [("B", at(0, 19), at(0, 21))])
     hours = if stage == "emptied" { 6 } else { 3 }
-    expect recommendation(bolts).int_at("real_waiting_seconds") == hours * 3600
+    bolts.expect_advice("increase 2 to 4", [("real_waiting_seconds", hours * 3600)])
   })
 }
 
 test "a loop that has consumed nothing hasn't waited" {
   with_server(() => {
-    expect_advice(loop_with([]), "too_few_trips 0 to 0", [("real_waiting_seconds", 0)])
+    loop_with([]).expect_advice("too_few_trips 0 to 0", [("real_waiting_seconds", 0)])
   })
 }
