@@ -25,6 +25,26 @@ test "a code names one card in its factory" {
   })
 }
 
+test "a code's case matters, and a retired card keeps its code" {
+  with_server(() => {
+    factory = add_factory()
+    (bolts, nuts) = (factory.add_loop("bolts"), factory.add_loop("nuts"))
+    for code in ["a1", "A1"] { expect bolts.add_card(code, "emptied").status() == 201 }
+    too_long = bolts.add_card("x".repeat(65), "emptied")
+    expect too_long.status() == 400 and too_long.text_at("field") == "code"
+
+    expect factory.retire("a1").status() == 200
+    expect factory.cards("") == ["a1", "A1"]
+    listed = factory.get("cards")
+    expect [0, 1].map(i => listed.json_at("items.{i}.is_retired")) == ["true", "false"]
+
+    for home in [bolts, nuts] {
+      again = home.add_card("a1", "emptied")
+      expect again.status() == 409 and again.text_at("code") == "code_taken"
+    }
+  })
+}
+
 test "a card with a bad code, stage or time is refused" {
   with_server(() => {
     bolts = add_factory().add_loop()

@@ -1,6 +1,6 @@
 import keys { KeyChecks }
 import server/scenarios
-import ./scene { add_account, add_factory, test_keys, with_server }
+import ./scene { add_account, add_factory, column, hour, test_keys, with_server }
 
 with scenarios, Keys, KeyChecks = test_keys()
 
@@ -31,6 +31,31 @@ test "a supplier sees a loop only while it supplies it" {
 
     expect factory.engineer.patch(bolts.path, `{"supplier_id":null}`).status() == 200
     expect rival.get(bolts.path).status() == 404
+  })
+}
+
+test "a new supplier takes over a loop's history, and a new size applies to its full bins" {
+  with_server(() => {
+    factory = add_factory()
+    (rival_id, rival) = add_account(factory.id, "Rival", "supplier")
+    bolts = factory.add_loop()
+    for code in ["A", "B"] { _ = bolts.add_card(code) }
+    factory.move("A", "emptied", 1 * hour)
+    factory.bring_back("A", 2 * hour)
+    factory.move("A", "emptied", 3 * hour)
+    expect factory.engineer.get("{bolts.path}/stock").int_at("delivered.parts") == 50
+
+    changes = json.object().put("supplier_id", rival_id).put("parts_per_bin", 20).finish()
+    expect factory.engineer.patch(bolts.path, changes).status() == 200
+    expect factory.engineer.get("{bolts.path}/stock").int_at("delivered.parts") == 20
+
+    expect column(factory.supplier.get("{factory.path}/refills"), "card_code") == []
+    expect factory.supplier.get("{bolts.path}/trip-times").status() == 404
+    expect factory.scan_as(factory.supplier, "A", "collected", 4 * hour).status() == 404
+
+    expect column(rival.get("{factory.path}/refills"), "card_code") == ["A", "A"]
+    expect rival.get("{bolts.path}/trip-times").int_at("whole_trip.trips") == 1
+    expect factory.scan_as(rival, "A", "collected", 4 * hour).text_at("outcome") == "moved"
   })
 }
 

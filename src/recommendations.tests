@@ -125,6 +125,21 @@ test "a missing bin counts neither as one in use nor as a long trip" {
   })
 }
 
+test "a lost full bin is in use again once `missing_after` is above its overtakings" {
+  with_server(() => {
+    bolts = add_factory().add_loop()
+    for code in ["A", "B", "C", "L"] { _ = bolts.add_card(code) }
+    bolts.factory.warm_up(["A", "B", "C"])
+    expect bolts.factory.get("cards/L").int_at("overtaken") == 9
+    bolts.expect_advice("keep 3 to 3", [("missing_bins", 1)])
+
+    expect bolts.set("missing_after", 9).status() == 200
+    bolts.expect_advice("keep 3 to 3", [("missing_bins", 1)])
+    expect bolts.set("missing_after", 10).status() == 200
+    bolts.expect_advice("reduce 4 to 3", [("missing_bins", 0)])
+  })
+}
+
 // The cards joined 200 hours ago, and then went twice around, an hour apart.
 fn warmed_up_loop(bins: Int) -> TestLoop {
   skip_to_hour_200()

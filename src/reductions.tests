@@ -56,17 +56,27 @@ test "a reduction breaks a tie by code, in ASCII order" {
   })
 }
 
+// All three bins are empty, and B and C have each overtaken A.
+fn overtaken_loop() -> TestLoop {
+  bolts = loop_of("A B C")
+  _ = bolts.factory.scan("A", "emptied", yesterday(7))
+  for i, code in ["B", "C"] { bolts.factory.quick_trip(code, yesterday(8 + i)) }
+  for i, code in ["B", "C"] { _ = bolts.factory.scan(code, "emptied", yesterday(10 + i)) }
+  expect bolts.factory.get("cards/A").int_at("overtaken") == 2
+  bolts
+}
+
 test "a reduction first takes the bin that's likeliest to be lost" {
   with_server(() => {
-    bolts = loop_of("A B C")
-    _ = bolts.factory.scan("A", "emptied", yesterday(7))
-    for i, code in ["B", "C"] {
-      _ = bolts.factory.scan(code, "emptied", yesterday(8 + i))
-      bolts.factory.bring_back(code, yesterday(8 + i, 30))
-    }
+    expect reduced(overtaken_loop().reduce(1)) == (["A", "C"], 1)
+  })
+}
 
-    for i, code in ["B", "C"] { _ = bolts.factory.scan(code, "emptied", yesterday(10 + i)) }
-    expect reduced(bolts.reduce(1)) == (["A", "C"], 1)
+test "a bin that has been found is no longer taken first" {
+  with_server(() => {
+    bolts = overtaken_loop()
+    expect bolts.factory.operator.post("{bolts.factory.path}/cards/A/found", "").status() == 200
+    expect reduced(bolts.reduce(1)) == (["C", "B"], 1)
   })
 }
 

@@ -1,6 +1,6 @@
 import keys { KeyChecks }
 import server/scenarios
-import ./scene { add_factory, test_keys, with_server }
+import ./scene { add_factory, hour, summary, test_keys, with_server }
 
 expect percentile([1s], 50) == 1s
 expect percentile([1s, 2s, 3s, 4s], 50) == 2s
@@ -32,5 +32,31 @@ test "trip times cover the period's deliveries, and leave out a leg whose scan w
     expect factory.engineer.get("{bolts.path}/trip-times?days=1").int_at("whole_trip.trips") == 1
     expect factory.engineer.get("{bolts.path}/trip-times?days=0").status() == 400
     expect factory.engineer.get("{nuts.path}/trip-times").json_at("whole_trip") == "null"
+  })
+}
+
+test "a first fill counts in trip times, but isn't consumption"
+    with scenarios, Keys, KeyChecks = test_keys() {
+  with_server(() => {
+    factory = add_factory()
+    bolts = factory.add_loop()
+    _ = bolts.add_card("A")
+    factory.move("A", "emptied", 1 * hour)
+    _ = bolts.add_card("N", "emptied", 2 * hour)
+    factory.move("N", "collected", 3 * hour)
+    factory.move("N", "delivered", 5 * hour)
+    for code in ["A", "N"] { expect factory.get("cards/{code}").int_at("overtaken") == 0 }
+
+    times = factory.engineer.get("{bolts.path}/trip-times")
+    for (name, seconds) in [("whole_trip", 10_800), ("emptied_to_collected", 3600)] {
+      expect times.int_at("{name}.trips") == 1 and times.int_at("{name}.median_seconds") == seconds
+    }
+
+    expect times.json_at("collected_to_filled") == "null"
+    expect times.json_at("filled_to_delivered") == "null"
+
+    reply = bolts.recommendation()
+    expect summary(reply) == "too_few_trips 2 to 2"
+    expect reply.int_at("bins_consumed") == 1 and reply.int_at("finished_trips") == 0
   })
 }

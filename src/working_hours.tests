@@ -4,8 +4,8 @@ import keys { KeyChecks }
 import time
 import server/scenarios
 import ./scene {
-  TestLoop, add_factory, calendar_json, hour, minute, skip_to_hour_200, test_keys, weekdays,
-  with_server,
+  TestLoop, add_factory, calendar_json, hour, minute, skip_to_hour_200, summary, test_keys,
+  weekdays, with_server,
 }
 
 with scenarios, Keys, KeyChecks = test_keys()
@@ -160,6 +160,27 @@ test "bins that are kept for real waiting aren't kept for strays" {
 
     clear_calendar(bolts)
     bolts.expect_advice("reduce 10 to 8", [("kept_for_strays", 3)])
+  })
+}
+
+test "first fills aren't replayed as away, so only a calendar keeps their bins in a shortage" {
+  with_server(() => {
+    skip_to_hour_200()
+    factory = add_factory()
+    bolts = factory.add_loop()
+    (old_cards, new_cards) = (six_cards[..3], six_cards[3..])
+    for code in old_cards { _ = bolts.add_card(code) }
+    factory.warm_up(old_cards)
+    for i, code in old_cards { factory.move(code, "emptied", (193 + i) * hour) }
+    expect summary(bolts.recommendation()) == "increase 3 to 5"
+
+    for code in new_cards { _ = bolts.add_card(code, "emptied", 196 * hour) }
+    expect summary(bolts.recommendation()) == "reduce 6 to 5"
+    factory.bring_back("D", 198 * hour)
+    expect summary(bolts.recommendation()) == "reduce 6 to 5"
+
+    _ = bolts.set("calendar_id", factory.add_calendar(calendar_json(all_hours)))
+    bolts.expect_advice("keep 6 to 6", [("real_waiting_seconds", 10_800)])
   })
 }
 
