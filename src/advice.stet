@@ -1,8 +1,9 @@
 // Decides how many bins a loop should have, from what happened to its refills.
 import json { Json }
 import sql { Row }
-import ./replay { Replay, Trip, away, never_waits }
+import ./replay { Trip, away, never_waits }
 import ./trip_times
+import ./wall_clock_replay { WallClockReplay }
 
 // One bin that the line used up.
 pub data Consumed is Row {
@@ -158,7 +159,7 @@ pub fn Advice.at_least(self, checked: Advice) -> Advice {
 const min_trips = 10
 
 // `bins` is how many the loop has in use, and `spare` how many it wants beyond the fewest that do.
-pub fn advise(past: Replay, finished_trips: Size, bins: Size, spare: Size) -> Advice {
+pub fn advise(past: WallClockReplay, finished_trips: Size, bins: Size, spare: Size) -> Advice {
   // A reduction would never have left the line waiting, even without its spare bins.
   claim if result.bins < bins { never_waits(past.trips, result.bins - spare) }
 
@@ -215,7 +216,7 @@ pub fn check_reduction(
     never_waits(trips_to_replay(history, start, now), result.bins - spare)
   }
 
-  needed = Replay(trips_to_replay(history, start, now, strays)).fewest_bins() + spare
+  needed = WallClockReplay(trips_to_replay(history, start, now, strays)).fewest_bins() + spare
   if needed < bins {
     Advice { action: :reduce, bins: needed }
   } else {

@@ -42,11 +42,11 @@ test "a bin that was away when the period began is away from its start" {
 
 test "an overdue bin is still away at an emptying that's dated now, or later" {
   history = [consumed(10, none), consumed(each(100, 101), none)]
-  expect Replay(trips_to_replay(history, minute(0), minute(100))).fewest_bins() == 3
+  expect WallClockReplay(trips_to_replay(history, minute(0), minute(100))).fewest_bins() == 3
 }
 
 test "a loop that needs three bins and wants a spare is left alone with three or four" {
-  past = Replay([trip(0, 20), trip(10, 30)])
+  past = WallClockReplay([trip(0, 20), trip(10, 30)])
   expect advise(past, 10, bins: 0, spare: 1) == Advice { action: :increase, bins: 4 }
   expect advise(past, 2, bins: 2, spare: 1) == Advice { action: :increase, bins: 4 }
   expect advise(past, 10, bins: 3, spare: 1) == Advice { action: :keep, bins: 3 }

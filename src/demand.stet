@@ -1,8 +1,8 @@
 // A line that waits uses parts more slowly. This finds how fast it would have used them, by
 // leaving out the time when it wasn't working or had no bin.
+import ./calendar_replay { later, replayed }
 import ./calendars
 import ./replay { Trip }
-import ./stops { later }
 import ./working_time { WorkingClock }
 
 // The bins that came to the line, leaving out the present stay of each missing card.
@@ -46,7 +46,7 @@ fn without_waiting(trips: [Trip], arrivals: [Moment], at_line: Size, now: Moment
   // Replaying the bins that the line really had waits exactly as long as it really did.
   spec is_whole = is_whole_loop(trips, arrivals, at_line, now)
   claim if is_whole and at_line >= 1 {
-    stops.replayed(result.trips, at_line).waiting == result.real_waiting
+    replayed(result.trips, at_line).waiting == result.real_waiting
   }
 
   // Each bin that was there at first, or has arrived since, has been emptied or is still there.
@@ -55,9 +55,9 @@ fn without_waiting(trips: [Trip], arrivals: [Moment], at_line: Size, now: Moment
   var moved = List<Trip>(), waited = 0s
   for index, trip in trips {
     invariant if is_whole and at_line >= 1 {
-      stops.replayed(moved, at_line).waiting == waited
+      replayed(moved, at_line).waiting == waited
         and (every at: Int {
-          later(stops.replayed(moved, at_line).returns, at) == still_away(trips[..index], at)
+          later(replayed(moved, at_line).returns, at) == still_away(trips[..index], at)
         })
         and (if index < trips.size {
           0s <= waited <= trips[index].emptied_at - trips[0].emptied_at
@@ -75,17 +75,17 @@ fn without_waiting(trips: [Trip], arrivals: [Moment], at_line: Size, now: Moment
     }
 
     prove if is_whole and at_line >= 1 {
-      stops.replayed(moved, at_line).waiting == waited and every at: Int {
-        later(stops.replayed(moved, at_line).returns, at) == still_away(trips[..index + 1], at)
+      replayed(moved, at_line).waiting == waited and every at: Int {
+        later(replayed(moved, at_line).returns, at) == still_away(trips[..index + 1], at)
       }
     } by {
       prove every at: Int {
-        later(stops.replayed(moved, at_line).returns, at) == still_away(trips[..index + 1], at)
+        later(replayed(moved, at_line).returns, at) == still_away(trips[..index + 1], at)
       }
 
       spec ended = trip.emptied_at.micros() + waited.micros() - waited_before.micros()
       spec replay_ended =
-        moved[index].emptied_at.micros() + stops.replayed(moved, at_line).waiting.micros()
+        moved[index].emptied_at.micros() + replayed(moved, at_line).waiting.micros()
       ends_at_next_arrival(trips, arrivals, at_line, now, index, ended)
       ends_at_next_arrival(trips, arrivals, at_line, now, index, replay_ended)
     }

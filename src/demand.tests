@@ -1,6 +1,6 @@
 import json
+import ./calendar_replay
 import ./scene { calendar_json }
-import ./stops
 
 // Hours are counted from midnight on a Monday, and the line works on weekdays from 06:00 to 22:00.
 fn hour(n: Int) -> Moment { Moment.from_seconds(1_799_020_800) + n * 1h }
@@ -70,5 +70,5 @@ test "replaying the bins that the line really had waits as long as it really did
 
   (demand, _) = measured(trips, all_back(trips, bins.size), hour(500))
   expect demand.real_waiting == idle_hours * 1h
-  expect stops.run(demand.trips, bins.size).waiting_seconds == demand.real_waiting
+  expect calendar_replay.run(demand.trips, bins.size).waiting_seconds == demand.real_waiting
 }

@@ -8,6 +8,7 @@ import server/owned
 import server/verbs { Verbs }
 import ./access { Engineer, Member }
 import ./advice { Action, Advice, Consumed }
+import ./calendar_replay
 import ./calendars
 import ./cards { Card }
 import ./demand { Supply }
@@ -15,9 +16,9 @@ import ./inputs { Period }
 import ./loops { Loop }
 import ./missing
 import ./refills
-import ./replay { Bins, Replay, Run }
+import ./replay { Bins, Run }
 import ./stock { Stock }
-import ./stops
+import ./wall_clock_replay { WallClockReplay }
 
 pub fn add_routes(edit router: http.Router<Text>) {
   router.query("GET /factories/:factory/recommendations", list_recommendations)
@@ -81,8 +82,8 @@ fn show_recommendation(
   recommend(engineer, edit tx, parts_loop, period, what_if.bins)
 }
 
-// What it takes to replay a loop in working time.
-data Working { calendar: calendars.Settings, supply: Supply }
+// What the replay by a calendar needs, besides the trips.
+data CalendarInputs { calendar: calendars.Settings, supply: Supply }
 
 fn recommend(
   engineer: Engineer,
@@ -92,14 +93,14 @@ fn recommend(
   what_if: Bins? = none,
 ) -> Recommendation {
   // It's drawn from this loop's stock, and from all of the history that was loaded for the period.
-  claim before Recommendation.new(of, held, history, working, start, now, extra) {
+  claim before Recommendation.new(of, held, history, calendar_inputs, start, now, extra) {
     of == parts_loop
       and extra == what_if
       and start == now - period.days * 24h
       and Clock.now returned now
       and stock.load(_, _, parts_loop) returned held
       and load_history(_, _, parts_loop, start) returned history
-      and load_working(_, _, parts_loop, held, start) returned working
+      and load_calendar_inputs(_, _, parts_loop, held, start) returned calendar_inputs
   }
 
   claim if succeeds { Recommendation.new returned result }
@@ -107,15 +108,15 @@ fn recommend(
   now = Clock.now()
   held = stock.load(engineer.member, edit tx, parts_loop)
   history = load_history(engineer.member, edit tx, parts_loop, period.start(now))
-  working = load_working(engineer, edit tx, parts_loop, held, period.start(now))
-  Recommendation(parts_loop, held, history, working, period.start(now), now, what_if)
+  calendar_inputs = load_calendar_inputs(engineer, edit tx, parts_loop, held, period.start(now))
+  Recommendation(parts_loop, held, history, calendar_inputs, period.start(now), now, what_if)
 }
 
 fn Recommendation.new(
   parts_loop: Loop,
   held: Stock,
   history: [Consumed],
-  working: Working?,
+  calendar_inputs: CalendarInputs?,
   start: Moment,
   now: Moment,
   what_if: Bins?,
@@ -123,11 +124,17 @@ fn Recommendation.new(
   // Each run that's shown comes from one replay of the whole history, in working time if the loop
   // has a calendar.
   spec wall_trips = advice.trips_to_replay(history, start, now)
-  spec measured = working.map(it => demand.measure(wall_trips, it.supply, it.calendar, start, now))
-  spec replayed = Replay(if measured is some((paced, _)) { paced.trips } else { wall_trips })
+  spec measured =
+    calendar_inputs.map(it => demand.measure(wall_trips, it.supply, it.calendar, start, now))
+  spec replayed =
+    WallClockReplay(if measured is some((paced, _)) { paced.trips } else { wall_trips })
   claim every run in result.replays {
     run
-      == if working is none { replayed.run(run.bins) } else { stops.run(replayed.trips, run.bins) }
+      == if calendar_inputs is none {
+        replayed.run(run.bins)
+      } else {
+        calendar_replay.run(replayed.trips, run.bins)
+      }
   }
 
   claim result.real_waiting_seconds == measured.map(it => it.0.real_waiting)
@@ -160,7 +167,9 @@ fn Recommendation.new(
 
   // Without a calendar, the replay is the first count, so only the second can hold a reduction
   // back.
-  claim if working is none and first.action == :reduce { counted == first and given == recounted }
+  claim if calendar_inputs is none and first.action == :reduce {
+    counted == first and given == recounted
+  }
 
   // Even without its spares, a reduced loop has more bins than were really away at any one time,
   // counting each stray until it was first overtaken, and more than it's expecting now.
@@ -186,19 +195,19 @@ fn Recommendation.new(
   finished_trips = history.count(bin => bin.delivered_at is not none)
   var trips = advice.trips_to_replay(history, start, now)
   var real_waiting_seconds: Seconds? = none, emptied_off_hours: Size? = none
-  if working is some(Working { calendar, supply }) {
+  if calendar_inputs is some(CalendarInputs { calendar, supply }) {
     (needed, off_hours) = demand.measure(trips, supply, calendar, start, now)
     real_waiting_seconds = needed.real_waiting
     emptied_off_hours = off_hours
     trips = needed.trips
   }
 
-  past = Replay(trips)
+  past = WallClockReplay(trips)
 
   // A wrong calendar can make every trip look short, so a reduction has to pass the wall clock too.
   spare_bins = parts_loop.settings.value.spare_bins
   var advised = advice.advise(past, finished_trips, bins_in_use, spare_bins)
-  if advised.action == :reduce and working is not none {
+  if advised.action == :reduce and calendar_inputs is not none {
     checked = advice.check_reduction(history, start, now, bins_in_use, spare_bins, :usual_time)
     advised = advised.at_least(checked)
   }
@@ -228,7 +237,7 @@ fn Recommendation.new(
     real_waiting_seconds,
     emptied_off_hours,
     replays: numbers_to_show(bins_in_use, advised.bins, what_if).map(bins => {
-      if working is none { past.run(bins) } else { stops.run(past.trips, bins) }
+      if calendar_inputs is none { past.run(bins) } else { calendar_replay.run(past.trips, bins) }
     }),
   }
 }
@@ -238,12 +247,12 @@ pub proof fn no_calendar_reduces_further(
   parts_loop: Loop,
   held: Stock,
   history: [Consumed],
-  working: Working,
+  calendar_inputs: CalendarInputs,
   start: Moment,
   now: Moment,
 ) {
   claim if Recommendation.new(
-    parts_loop, held, history, working, start, now, none,
+    parts_loop, held, history, calendar_inputs, start, now, none,
   ) returns by_calendar
       and Recommendation.new(parts_loop, held, history, none, start, now, none) returns without
       and by_calendar.action == :reduce {
@@ -280,13 +289,13 @@ fn load_history(member: Member, edit tx: Tx, parts_loop: Loop, start: Moment) ->
   history
 }
 
-fn load_working(
+fn load_calendar_inputs(
   engineer: Engineer,
   edit tx: Tx,
   parts_loop: Loop,
   held: Stock,
   start: Moment,
-) -> Working? {
+) -> CalendarInputs? {
   claim if succeeds {
     (result is none) == (parts_loop.settings.value.calendar_id is none)
   }
@@ -305,7 +314,7 @@ fn load_working(
     where at > {start} and (code, at) not in (select code, since from {lost})
     """)
   supply = Supply { arrivals, at_line: held.delivered.bins - held.delivered.missing }
-  Working { calendar: calendar.settings.value, supply }
+  CalendarInputs { calendar: calendar.settings.value, supply }
 }
 
 // Returns the numbers of bins within two of today's or of the recommended one, and `what_if`.

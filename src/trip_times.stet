@@ -14,7 +14,7 @@ pub fn add_routes(edit router: http.Router<Text>) {
   router.query("GET /factories/:factory/loops/:id/trip-times", show_trip_times)
 }
 
-data Trip is Row {
+data DeliveredRefill is Row {
   emptied_at: Moment,
   collected_at: Moment?,
   filled_at: Moment?,
@@ -41,7 +41,7 @@ TripTimes is Json { writes_null = true }
 
 fn show_trip_times(member: Member, edit tx: Tx, id: Int, period: Period) -> TripTimes {
   recent = refills.since(member, loops.find(member, edit tx, id), period.start(Clock.now()))
-  trips = tx.all<Trip>("""
+  trips = tx.all<DeliveredRefill>("""
     select emptied_at, collected_at, filled_at, delivered_at from {recent}
     where delivered_at is not null
     """)

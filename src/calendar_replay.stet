@@ -1,4 +1,5 @@
-// Replays a line that stops when it has no bin, which puts off every later emptying.
+// The replay for a loop that has a calendar, whose trips demand.stet has put in working time. The
+// line stops when it has no bin, which puts off every later emptying.
 import ./replay { Bins, Run, Trip, away, never_waits }
 
 // The trips are in the order that their bins are emptied, with the times that they'd have if the

@@ -1,7 +1,10 @@
 fn minute(n: Int) -> Moment { Moment.epoch() + n * 1m }
 
-fn replay_of(minutes: [(Int, Int)]) -> Replay {
-  Replay(minutes.map(((start, end)) => Trip { emptied_at: minute(start), back_at: minute(end) }))
+fn replay_of(minutes: [(Int, Int)]) -> WallClockReplay {
+  WallClockReplay(minutes.map(((start, end)) => Trip {
+    emptied_at: minute(start),
+    back_at: minute(end),
+  }))
 }
 
 test "a bin every 10 minutes, on trips of 25, takes four bins" {
