@@ -1,6 +1,6 @@
 // The replay for a loop that has a calendar, whose trips demand.stet has put in working time. The
 // line stops when it has no bin, which puts off every later emptying.
-import ./replay { Bins, Run, Trip, away, never_waits }
+import ./replay { Bins, Run, Trip, away, later, never_waits }
 
 // The trips are in the order that their bins are emptied, with the times that they'd have if the
 // line never stopped.
@@ -90,8 +90,6 @@ spec fn stand_still(back_at: [Moment], bins: Bins, due_at: Moment, waited: Durat
   if later(back_at, due_at.micros() + waited.micros()) < bins { return waited }
   stand_still(back_at, bins, due_at, waited + 1us)
 }
-
-pub spec fn later(times: [Moment], at: Int) -> Int { times.count(each => each.micros() > at) }
 
 // What one more emptying does to the line.
 proof fn one_more(trips: [Trip], bins: Bins, index: Int) {

@@ -1,8 +1,8 @@
 // A line that waits uses parts more slowly. This finds how fast it would have used them, by
 // leaving out the time when it wasn't working or had no bin.
-import ./calendar_replay { later, replayed }
+import ./calendar_replay { replayed }
 import ./calendars
-import ./replay { Trip }
+import ./replay { Trip, later, rank }
 import ./working_time { WorkingClock }
 
 // The bins that came to the line, leaving out the present stay of each missing card.
@@ -136,17 +136,5 @@ proof fn ends_at_next_arrival(
   if at < until.micros() {
     prove still_away(rest, at) == rest.size
     rank(arrivals, next, at)
-  }
-}
-
-proof fn rank(times: [Moment], i: Int, at: Int) {
-  require times.is_sorted()
-  claim if 0 <= i < times.size {
-    (times[i].micros() > at) == (later(times, at) >= times.size - i)
-  }
-
-  if times.size > 0 {
-    rank(times[..times.size - 1], i, at)
-    rank(times[..times.size - 1], times.size - 2, at)
   }
 }

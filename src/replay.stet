@@ -19,3 +19,22 @@ pub spec fn away(trips: [Trip], at: Moment) -> Int {
 
 // `waits` is how often the line emptied a bin and found no full one to go on with.
 pub data Run is Json { bins: Bins, waits: Size, waiting_seconds: Seconds }
+
+// ## Counting times, for the proofs of both
+
+// How many of the times are after `at`. That's in microseconds, since the replay by a calendar adds
+// its waiting to a time, and a sum that's too large for a Moment would be clamped.
+pub spec fn later(times: [Moment], at: Int) -> Int { times.count(each => each.micros() > at) }
+
+// In a sorted list, the times that are after `at` are the last ones.
+pub proof fn rank(times: [Moment], i: Int, at: Int) {
+  require times.is_sorted()
+  claim if 0 <= i < times.size {
+    (times[i].micros() > at) == (later(times, at) >= times.size - i)
+  }
+
+  if times.size > 0 {
+    rank(times[..times.size - 1], i, at)
+    rank(times[..times.size - 1], times.size - 2, at)
+  }
+}

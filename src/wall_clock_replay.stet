@@ -1,7 +1,7 @@
 // The replay for a loop with no calendar. Each bin is emptied when it really was, and its refill
 // takes as long as it really did. The line waits whenever all of the bins are away, but that puts
 // off no later emptying.
-import ./replay { Bins, Run, Trip, away, never_waits }
+import ./replay { Bins, Run, Trip, away, never_waits, rank }
 
 spec fn count_until(times: [Moment], at: Moment) -> Int { times.count(each => each <= at) }
 
@@ -99,24 +99,14 @@ proof fn waits_begin_at_emptyings(past: WallClockReplay, bins: Bins) {
   if never_waits(past.trips, bins) {
     prove every i in 0..past.trips.size { is_supplied(past.emptyings, past.returns, bins, i) } by {
       at = past.emptyings[i]
-      rank(past.emptyings, i, at)
-      rank(past.returns, i + 1 - bins, at)
+      rank(past.emptyings, i, at.micros())
+      rank(past.returns, i + 1 - bins, at.micros())
     }
   } else if every i in 0..past.trips.size { is_supplied(past.emptyings, past.returns, bins, i) } {
     prove every at: Moment { away(past.trips, at) < bins } by {
       latest = count_until(past.emptyings, at) - 1
-      rank(past.emptyings, latest, at)
-      rank(past.returns, latest + 1 - bins, at)
+      rank(past.emptyings, latest, at.micros())
+      rank(past.returns, latest + 1 - bins, at.micros())
     }
-  }
-}
-
-proof fn rank(times: [Moment], i: Int, at: Moment) {
-  require times.is_sorted()
-  claim if 0 <= i < times.size { (times[i] <= at) == (i < count_until(times, at)) }
-
-  if times.size > 0 {
-    rank(times[..times.size - 1], i, at)
-    rank(times[..times.size - 1], times.size - 2, at)
   }
 }
