@@ -41,18 +41,22 @@ pub fn record_move(member: Member, edit tx: Tx, mover: Card, scan: Scan) {
     """)
 }
 
-pub fn missing_cards(member: Member) -> sql.Rows<Cards> {
+fn missing_cards(member: Member) -> sql.Rows<Cards> {
   access.cards(member).where("""
     not is_retired and overtaken >=
       (select missing_after from {access.loops(member)} where parts_loop.id = card.loop_id)
     """)
 }
 
+// Returns one loop's missing cards.
+pub fn in_loop(member: Member, loop_id: Int) -> sql.Rows<Cards> {
+  missing_cards(member).where("loop_id = {loop_id}")
+}
+
 data Filter is http.Query { loop_id: Int? = none }
 
 fn list_missing(member: Member, edit tx: Tx, filter: Filter, paging: Paging) -> Page<Card> {
-  var rows = missing_cards(member)
-  if filter.loop_id is some(id) { rows = rows.where("loop_id = {id}") }
+  rows = if filter.loop_id is some(id) { in_loop(member, id) } else { missing_cards(member) }
   tx.page<Card>(rows, "id", paging.page())
 }
 

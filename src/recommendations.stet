@@ -142,7 +142,7 @@ fn Recommendation.new(
   claim if what_if is some(bins) { result.replays.any(run => run.bins == bins) }
   claim result.bins_consumed == wall_trips.size
   claim result.finished_trips == history.count(bin => bin.delivered_at is not none)
-  claim result.bins_in_use == held.bins - held.missing and result.missing_bins == held.missing
+  claim result.bins_in_use == held.in_use and result.missing_bins == held.missing
 
   // So does the advice, except that a reduction goes to the most bins that it or either count by
   // the wall clock needs. If that's still a reduction, and the line really waited, all are kept.
@@ -190,8 +190,7 @@ fn Recommendation.new(
     history.count(bin => bin.is_expected()) < kept
   }
 
-  // A missing bin feeds nobody, so counting it could make a loop that's short look overstocked.
-  bins_in_use = held.bins - held.missing
+  bins_in_use = held.in_use
   finished_trips = history.count(bin => bin.delivered_at is not none)
   var trips = advice.trips_to_replay(history, start, now)
   var real_waiting_seconds: Seconds? = none, emptied_off_hours: Size? = none
@@ -265,8 +264,8 @@ data OpenRefill is Row { card_code: Text, emptied_at: Moment }
 // Refills are matched with missing cards here, and not by a join. If Postgres expects a small loop,
 // it runs that by looking through all of the cards for each trip.
 fn load_history(member: Member, edit tx: Tx, parts_loop: Loop, start: Moment) -> List<Consumed> {
-  lost = missing.missing_cards(member).where("loop_id = {parts_loop.id}")
-  strays = Map.of(tx.all<Card>("select * from {lost}"), card => (card.code, card))
+  missing_cards = missing.in_loop(member, parts_loop.id.value)
+  strays = Map.of(tx.all<Card>("select * from {missing_cards}"), card => (card.code, card))
   consumed = refills.since(member, parts_loop, start).where("not is_first_fill")
   open = tx.all<OpenRefill>("select * from {consumed} where status = 'open'")
   var history = tx.all<Consumed>("""
@@ -302,7 +301,7 @@ fn load_calendar_inputs(
 
   calendar = calendars.find(engineer, edit tx, try parts_loop.settings.value.calendar_id)
   member = engineer.member
-  lost = missing.missing_cards(member).where("loop_id = {parts_loop.id} and stage = 'delivered'")
+  missing_at_line = missing.in_loop(member, parts_loop.id.value).where("stage = 'delivered'")
 
   // A card with no time of joining has no such arrival, and so was there from the start.
   arrivals = tx.all<Moment>("""
@@ -311,7 +310,7 @@ fn load_calendar_inputs(
       union all
       select code, joined_full_at from {access.cards(member)} where loop_id = {parts_loop.id}
     ) arrival
-    where at > {start} and (code, at) not in (select code, since from {lost})
+    where at > {start} and (code, at) not in (select code, since from {missing_at_line})
     """)
   supply = Supply { arrivals, at_line: held.delivered.bins - held.delivered.missing }
   CalendarInputs { calendar: calendar.settings.value, supply }

@@ -8,8 +8,8 @@ import server/verbs { Verbs }
 import ./access { Engineer, Member }
 import ./cards { Card }
 import ./loops { Loop }
-import ./missing
 import ./replay { Bins }
+import ./stock
 
 pub fn add_routes(edit router: http.Router<Text>) {
   router.change("POST /factories/:factory/loops/:id/reduce", reduce)
@@ -76,11 +76,7 @@ fn read_bins(body: http.Later<Target>) -> Bins {
 }
 
 fn load_in_use(member: Member, edit tx: Tx, parts_loop: Loop) -> List<Card> {
-  lost = missing.missing_cards(member).where("loop_id = {parts_loop.id}")
-  tx.all<Card>("""
-    select * from {access.cards(member)}
-    where loop_id = {parts_loop.id} and not is_retired and id not in (select id from {lost})
-    """)
+  tx.all<Card>("select * from {stock.active_cards(member, parts_loop)} where is_in_use")
 }
 
 // This keeps a reply small enough to be kept for a retry.
