@@ -1,10 +1,10 @@
-fn minute(n: Int) -> Moment { Moment.epoch() + n * 1m }
+import ./minutes { trip }
 
 // Each step is how long the line runs before it empties a bin, and how long that bin is away.
 fn trips_of(steps: [(Int, Int)]) -> List<Trip> {
   List.filled_by(steps.size, i => {
     start = steps[..i + 1].sum(step => step.0)
-    Trip { emptied_at: minute(start), back_at: minute(start + steps[i].1) }
+    trip(start, start + steps[i].1)
   })
 }
 

@@ -7,10 +7,11 @@ import server/http
 import server/owned
 import server/verbs { Verbs }
 import ./access { Engineer, Member }
-import ./advice { Action, Advice, Consumed }
+import ./advice { Action, Advice }
 import ./calendar_replay
 import ./calendars
 import ./cards { Card }
+import ./consumption { Consumed }
 import ./demand { Supply }
 import ./inputs { Period }
 import ./loops { Loop }
@@ -123,7 +124,7 @@ fn Recommendation.new(
 ) -> Recommendation {
   // Each run that's shown comes from one replay of the whole history, in working time if the loop
   // has a calendar.
-  spec wall_trips = advice.trips_to_replay(history, start, now)
+  spec wall_trips = consumption.trips_to_replay(history, start, now)
   spec measured =
     calendar_inputs.map(it => demand.measure(wall_trips, it.supply, it.calendar, start, now))
   spec replayed =
@@ -192,7 +193,7 @@ fn Recommendation.new(
 
   bins_in_use = held.in_use
   finished_trips = history.count(bin => bin.delivered_at is not none)
-  var trips = advice.trips_to_replay(history, start, now)
+  var trips = consumption.trips_to_replay(history, start, now)
   var real_waiting_seconds: Seconds? = none, emptied_off_hours: Size? = none
   if calendar_inputs is some(CalendarInputs { calendar, supply }) {
     (needed, off_hours) = demand.measure(trips, supply, calendar, start, now)

@@ -1,10 +1,7 @@
-fn minute(n: Int) -> Moment { Moment.epoch() + n * 1m }
+import ./minutes { trip }
 
-fn replay_of(minutes: [(Int, Int)]) -> WallClockReplay {
-  WallClockReplay(minutes.map(((start, end)) => Trip {
-    emptied_at: minute(start),
-    back_at: minute(end),
-  }))
+fn replay_of(times: [(Int, Int)]) -> WallClockReplay {
+  WallClockReplay(times.map(((start, end)) => trip(start, end)))
 }
 
 test "a bin every 10 minutes, on trips of 25, takes four bins" {
