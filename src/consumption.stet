@@ -4,26 +4,29 @@ import ./replay { Trip, away, never_waits }
 import ./trip_times
 
 // One bin that the line used up.
-pub data Consumed is Row {
+pub data Consumed {
   emptied_at: Moment,
   delivered_at: Moment?,
   canceled_at: Moment?,
-
-  // Its card is missing, or had been overtaken when it was retired. So it was lost or set aside,
-  // and the time that it's been gone isn't how long a refill takes.
-  is_stray: Bool,
+  was_overtaken: Bool,                 // Other cards had passed its card when that was retired.
+  is_missing: Bool = false,            // Its refill is still open, and its card is missing.
   first_overtaken_at: Moment? = none,  // Until then, a stray was only waiting its turn.
 } where emptied_at <= (delivered_at else emptied_at) and emptied_at < year_10000
 
+pub Consumed is Row { skip is_missing }
+
 // RFC 3339 has no times from then on. The proofs need a moment after each emptying.
 const year_10000 = Moment.from_seconds(253_402_300_800)
+
+// A stray was lost or set aside, so the time that it's been gone isn't how long a refill takes.
+fn Consumed.is_stray(self) -> Bool { @is_missing or @was_overtaken }
 
 // How long a stray bin is away. The replays give it the usual time, so that a loss isn't taken for
 // slow supply. That can hide a stoppage, so a reduction is checked against the second count too.
 pub type Strays = usual_time | until_overtaken
 
 pub spec fn Consumed.is_expected(self) -> Bool {
-  @delivered_at is none and @canceled_at is none and not @is_stray
+  @delivered_at is none and @canceled_at is none and not @is_stray()
 }
 
 // What the scans themselves say about a moment in the past, with nothing estimated.
@@ -31,7 +34,7 @@ pub spec fn Consumed.was_away(self, at: Moment, strays: Strays) -> Bool {
   @emptied_at <= at
     and if @delivered_at is some(back_at) {
       at < back_at
-    } else if @is_stray {
+    } else if @is_stray() {
       strays == :until_overtaken and @first_overtaken_at is some(passed_at) and at < passed_at
     } else {
       not (@canceled_at is some(ended_at) and ended_at <= at)
@@ -39,7 +42,8 @@ pub spec fn Consumed.was_away(self, at: Moment, strays: Strays) -> Bool {
 }
 
 // Returns the trips to replay, from `start` on. A refill that hasn't been delivered is given the
-// usual trip time, or as long as it was waited for if that's longer.
+// usual trip time, or as long as it was waited for if that's longer. But nobody is taken to wait
+// for a stray, so `strays` says how long that's away.
 pub fn trips_to_replay(
   history: [Consumed],
   start: Moment,
@@ -88,7 +92,7 @@ fn Consumed.back_at(self, usual: Duration, until: Moment, strays: Strays) -> Mom
   claim if @is_expected() { result == max(@emptied_at + usual, until) }
 
   // A stray bin takes the usual time, but in the second count it isn't back before it's overtaken.
-  claim if @delivered_at is none and @is_stray {
+  claim if @delivered_at is none and @is_stray() {
     if strays == :until_overtaken and @first_overtaken_at is some(at) {
       result == max(@emptied_at + usual, at)
     } else {
@@ -97,13 +101,13 @@ fn Consumed.back_at(self, usual: Duration, until: Moment, strays: Strays) -> Mom
   }
 
   // Any other isn't back before its refill was canceled.
-  claim if @delivered_at is none and not @is_stray and @canceled_at is some(at) {
+  claim if @delivered_at is none and not @is_stray() and @canceled_at is some(at) {
     result == max(@emptied_at + usual, at)
   }
 
   if @delivered_at is some(at) { return at }
   expected_at = @emptied_at + usual
-  if not @is_stray { return max(expected_at, @canceled_at else until) }
+  if not @is_stray() { return max(expected_at, @canceled_at else until) }
   match strays {
     :usual_time => expected_at
     :until_overtaken => max(expected_at, @first_overtaken_at else expected_at)

@@ -6,7 +6,8 @@ fn consumed(start: Int, end: Int?, canceled: Int? = none, is_stray: Bool = false
     emptied_at: minute(start),
     delivered_at: end.map(n => minute(n)),
     canceled_at: canceled.map(n => minute(n)),
-    is_stray,
+    was_overtaken: is_stray and canceled is not none,
+    is_missing: is_stray and canceled is none,
   }
 }
 

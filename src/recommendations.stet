@@ -260,29 +260,29 @@ pub proof fn no_calendar_reduces_further(
   }
 }
 
-data OpenRefill is Row { card_code: Text, emptied_at: Moment }
+data OpenRefill is Row { card_code: Text, bin: Consumed }
 
-// Refills are matched with missing cards here, and not by a join. If Postgres expects a small loop,
-// it runs that by looking through all of the cards for each trip.
+// Open refills are matched with missing cards here, and not by a join. If Postgres expects a small
+// loop, it runs that by looking through all of the cards for each trip.
 fn load_history(member: Member, edit tx: Tx, parts_loop: Loop, start: Moment) -> List<Consumed> {
-  missing_cards = missing.in_loop(member, parts_loop.id.value)
-  strays = Map.of(tx.all<Card>("select * from {missing_cards}"), card => (card.code, card))
+  missing_cards = tx.all<Card>("select * from {missing.in_loop(member, parts_loop.id.value)}")
+  missing_by_code = Map.of(missing_cards, card => (card.code, card))
   consumed = refills.since(member, parts_loop, start).where("not is_first_fill")
   open = tx.all<OpenRefill>("select * from {consumed} where status = 'open'")
   var history = tx.all<Consumed>("""
-    select emptied_at, delivered_at, canceled_at, was_overtaken as is_stray, first_overtaken_at
+    select emptied_at, delivered_at, canceled_at, was_overtaken, first_overtaken_at
     from {consumed} where status <> 'open'
     """)
 
   history.reserve_exact(open.size)  // Doubling a long history would use up the request's memory.
   for refill in open {
-    stray = strays.get(refill.card_code)
-    history.push(Consumed {
-      emptied_at: refill.emptied_at,
-      delivered_at: none,
-      canceled_at: none,
-      is_stray: stray is not none,
-      first_overtaken_at: stray?.first_overtaken_at,
+    history.push(match missing_by_code.get(refill.card_code) {
+      some(card) => Consumed {
+        ..refill.bin,
+        is_missing: true,
+        first_overtaken_at: card.first_overtaken_at,
+      }
+      none => refill.bin
     })
   }
 
