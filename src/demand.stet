@@ -14,17 +14,17 @@ pub data Supply {
 pub data Demand {
   trips: List<Trip>,  // In their real order, by a clock that runs only when the line does.
   real_waiting: Duration,
+  emptied_off_hours: Size,  // How many bins were emptied in the period, but outside working time.
 }
 
-// `trips` are by the wall clock, from `start` on. Also returns how many of their bins were emptied
-// in the period, but outside working time.
+// `trips` are by the wall clock, from `start` on.
 pub fn measure(
   take trips: List<Trip>,
   supply: Supply,
   calendar: calendars.Settings,
   start: Moment,
   now: Moment,
-) -> (Demand, Size) {
+) -> Demand {
   last_back_at = trips.max_by(trip => trip.back_at)?.back_at else now
   clock = WorkingClock(calendar, start, max(now, last_back_at))
   off_hours = trips.count(trip => trip.emptied_at > start and not clock.is_running(trip.emptied_at))
@@ -36,11 +36,15 @@ pub fn measure(
   }
 
   arrivals = supply.arrivals.map(at => clock.read(min(at, now))).sorted()
-  (without_waiting(trips, arrivals, supply.at_line, clock.read(now)), off_hours)
+  paced = without_waiting(trips, arrivals, supply.at_line, clock.read(now))
+  Demand { trips: paced.trips, real_waiting: paced.real_waiting, emptied_off_hours: off_hours }
 }
 
+// Each trip has been moved earlier by the waiting that came before it.
+data Paced { trips: List<Trip>, real_waiting: Duration }
+
 // All of the times are working times, and both lists are in order.
-fn without_waiting(trips: [Trip], arrivals: [Moment], at_line: Size, now: Moment) -> Demand {
+fn without_waiting(trips: [Trip], arrivals: [Moment], at_line: Size, now: Moment) -> Paced {
   claim result.trips.size == trips.size
 
   // Replaying the bins that the line really had waits exactly as long as it really did.
@@ -91,7 +95,7 @@ fn without_waiting(trips: [Trip], arrivals: [Moment], at_line: Size, now: Moment
     }
   }
 
-  Demand { trips: moved, real_waiting: waited }
+  Paced { trips: moved, real_waiting: waited }
 }
 
 // ## Why the bins that the line really had wait as long in the replay

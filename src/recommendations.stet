@@ -127,8 +127,7 @@ fn Recommendation.new(
   spec wall_trips = consumption.trips_to_replay(history, start, now)
   spec measured =
     calendar_inputs.map(it => demand.measure(wall_trips, it.supply, it.calendar, start, now))
-  spec replayed =
-    WallClockReplay(if measured is some((paced, _)) { paced.trips } else { wall_trips })
+  spec replayed = WallClockReplay(if measured is some(paced) { paced.trips } else { wall_trips })
   claim every run in result.replays {
     run
       == if calendar_inputs is none {
@@ -138,8 +137,8 @@ fn Recommendation.new(
       }
   }
 
-  claim result.real_waiting_seconds == measured.map(it => it.0.real_waiting)
-  claim result.emptied_off_hours == measured.map(it => it.1)
+  claim result.real_waiting_seconds == measured.map(it => it.real_waiting)
+  claim result.emptied_off_hours == measured.map(it => it.emptied_off_hours)
   claim if what_if is some(bins) { result.replays.any(run => run.bins == bins) }
   claim result.bins_consumed == wall_trips.size
   claim result.finished_trips == history.count(bin => bin.delivered_at is not none)
@@ -196,9 +195,9 @@ fn Recommendation.new(
   var trips = consumption.trips_to_replay(history, start, now)
   var real_waiting_seconds: Seconds? = none, emptied_off_hours: Size? = none
   if calendar_inputs is some(CalendarInputs { calendar, supply }) {
-    (needed, off_hours) = demand.measure(trips, supply, calendar, start, now)
+    needed = demand.measure(trips, supply, calendar, start, now)
     real_waiting_seconds = needed.real_waiting
-    emptied_off_hours = off_hours
+    emptied_off_hours = needed.emptied_off_hours
     trips = needed.trips
   }
 
