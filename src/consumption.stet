@@ -21,21 +21,22 @@ const year_10000 = Moment.from_seconds(253_402_300_800)
 // A stray was lost or set aside, so the time that it's been gone isn't how long a refill takes.
 fn Consumed.is_stray(self) -> Bool { @is_missing or @was_overtaken }
 
-// How long a stray bin is away. The replays give it the usual time, so that a loss isn't taken for
-// slow supply. That can hide a stoppage, so a reduction is checked against the second count too.
-pub type Strays = usual_time | until_overtaken
+// The two counts differ in how long a stray is away. The first, which the replays use, gives it the
+// usual time, so that a loss isn't taken for slow supply. That can hide a stoppage, so the second
+// has it away at least until it was first overtaken.
+pub type Count = first | second
 
 pub spec fn Consumed.is_expected(self) -> Bool {
   @delivered_at is none and @canceled_at is none and not @is_stray()
 }
 
 // What the scans themselves say about a moment in the past, with nothing estimated.
-pub spec fn Consumed.was_away(self, at: Moment, strays: Strays) -> Bool {
+pub spec fn Consumed.was_away(self, at: Moment, count: Count) -> Bool {
   @emptied_at <= at
     and if @delivered_at is some(back_at) {
       at < back_at
     } else if @is_stray() {
-      strays == :until_overtaken and @first_overtaken_at is some(passed_at) and at < passed_at
+      count == :second and @first_overtaken_at is some(passed_at) and at < passed_at
     } else {
       not (@canceled_at is some(ended_at) and ended_at <= at)
     }
@@ -43,30 +44,29 @@ pub spec fn Consumed.was_away(self, at: Moment, strays: Strays) -> Bool {
 
 // Returns the trips to replay, from `start` on. A refill that hasn't been delivered is given the
 // usual trip time, or as long as it was waited for if that's longer. But nobody is taken to wait
-// for a stray, so `strays` says how long that's away.
+// for a stray, so `count` says how long that's away.
 pub fn trips_to_replay(
   history: [Consumed],
   start: Moment,
   now: Moment,
-  strays: Strays = :usual_time,
+  count: Count = :first,
 ) -> List<Trip> {
   // Each bin that was consumed in the period, or was away as it began, makes one trip.
   claim result.size == history.count(bin => {
-    bin.emptied_at > start
-      or bin.back_at(usual_time(history), horizon(history, now), strays) > start
+    bin.emptied_at > start or bin.back_at(usual_time(history), horizon(history, now), count) > start
   })
 
   claim every at: Moment {
     away(result, at) == history.count(bin => {
       start <= at
-        and bin.emptied_at <= at < bin.back_at(usual_time(history), horizon(history, now), strays)
+        and bin.emptied_at <= at < bin.back_at(usual_time(history), horizon(history, now), count)
     })
   }
 
   // The replay never has a bin at the line while it was really away.
   claim every at: Moment {
     if start <= at < now {
-      away(result, at) >= history.count(bin => bin.was_away(at, strays))
+      away(result, at) >= history.count(bin => bin.was_away(at, count))
     }
   }
 
@@ -80,20 +80,20 @@ pub fn trips_to_replay(
   usual = usual_time(history)
   until = horizon(history, now)
   history.filter_map(bin => {
-    back_at = bin.back_at(usual, until, strays)
+    back_at = bin.back_at(usual, until, count)
     if back_at <= start { return none }
     Trip { emptied_at: max(bin.emptied_at, start), back_at }
   })
 }
 
-fn Consumed.back_at(self, usual: Duration, until: Moment, strays: Strays) -> Moment {
+fn Consumed.back_at(self, usual: Duration, until: Moment, count: Count) -> Moment {
   // A delivered trip keeps its real time, and one that's still expected isn't over yet.
   claim if @delivered_at is some(at) { result == at }
   claim if @is_expected() { result == max(@emptied_at + usual, until) }
 
   // A stray bin takes the usual time, but in the second count it isn't back before it's overtaken.
   claim if @delivered_at is none and @is_stray() {
-    if strays == :until_overtaken and @first_overtaken_at is some(at) {
+    if count == :second and @first_overtaken_at is some(at) {
       result == max(@emptied_at + usual, at)
     } else {
       result == @emptied_at + usual
@@ -108,9 +108,9 @@ fn Consumed.back_at(self, usual: Duration, until: Moment, strays: Strays) -> Mom
   if @delivered_at is some(at) { return at }
   expected_at = @emptied_at + usual
   if not @is_stray() { return max(expected_at, @canceled_at else until) }
-  match strays {
-    :usual_time => expected_at
-    :until_overtaken => max(expected_at, @first_overtaken_at else expected_at)
+  match count {
+    :first => expected_at
+    :second => max(expected_at, @first_overtaken_at else expected_at)
   }
 }
 

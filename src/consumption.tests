@@ -32,7 +32,7 @@ test "the second count has a stray away until it was overtaken, or for the usual
     first_overtaken_at: overtaken.map(n => minute(n)),
   }
 
-  expect trips_to_replay([consumed(3, 23), stray], minute(0), minute(100), :until_overtaken)
+  expect trips_to_replay([consumed(3, 23), stray], minute(0), minute(100), :second)
     == [trip(3, 23), trip(10, back)]
 }
 

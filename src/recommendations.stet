@@ -1,4 +1,4 @@
-// Recommends a number of bins for each loop to the production engineer, who decides.
+// Loads what happened in a loop, and shows the production engineer what advice.stet makes of it.
 import json { Json }
 import sql { Row }
 import time { Seconds }
@@ -7,7 +7,7 @@ import server/http
 import server/owned
 import server/verbs { Verbs }
 import ./access { Engineer, Member }
-import ./advice { Action, Advice }
+import ./advice { Action, CalendarInputs, Evidence }
 import ./calendar_replay
 import ./calendars
 import ./cards { Card }
@@ -83,9 +83,6 @@ fn show_recommendation(
   recommend(engineer, edit tx, parts_loop, period, what_if.bins)
 }
 
-// What the replay by a calendar needs, besides the trips.
-data CalendarInputs { calendar: calendars.Settings, supply: Supply }
-
 fn recommend(
   engineer: Engineer,
   edit tx: Tx,
@@ -94,168 +91,76 @@ fn recommend(
   what_if: Bins? = none,
 ) -> Recommendation {
   // It's drawn from this loop's stock, and from all of the history that was loaded for the period.
-  claim before Recommendation.new(of, held, history, calendar_inputs, start, now, extra) {
+  claim before Recommendation.new(of, held, evidence, extra) {
     of == parts_loop
       and extra == what_if
-      and start == now - period.days * 24h
-      and Clock.now returned now
+      and evidence.start == evidence.now - period.days * 24h
+      and Clock.now returned evidence.now
       and stock.load(_, _, parts_loop) returned held
-      and load_history(_, _, parts_loop, start) returned history
-      and load_calendar_inputs(_, _, parts_loop, held, start) returned calendar_inputs
+      and load_history(_, _, parts_loop, evidence.start) returned evidence.history
+      and load_calendar_inputs(
+        _, _, parts_loop, held, evidence.start,
+      ) returned evidence.calendar_inputs
   }
 
   claim if succeeds { Recommendation.new returned result }
 
   now = Clock.now()
+  start = period.start(now)
   held = stock.load(engineer.member, edit tx, parts_loop)
-  history = load_history(engineer.member, edit tx, parts_loop, period.start(now))
-  calendar_inputs = load_calendar_inputs(engineer, edit tx, parts_loop, held, period.start(now))
-  Recommendation(parts_loop, held, history, calendar_inputs, period.start(now), now, what_if)
+  history = load_history(engineer.member, edit tx, parts_loop, start)
+  calendar_inputs = load_calendar_inputs(engineer, edit tx, parts_loop, held, start)
+  Recommendation(parts_loop, held, Evidence { history, calendar_inputs, start, now }, what_if)
 }
 
 fn Recommendation.new(
   parts_loop: Loop,
   held: Stock,
-  history: [Consumed],
-  calendar_inputs: CalendarInputs?,
-  start: Moment,
-  now: Moment,
+  evidence: Evidence,
   what_if: Bins?,
 ) -> Recommendation {
+  // It shows what was decided for the loop's bins in use and its spares.
+  spec decided = advice.decide(evidence, held.in_use, parts_loop.settings.value.spare_bins)
+  claim result.action == decided.advice.action and result.recommended_bins == decided.advice.bins
+  claim result.kept_for_strays == decided.kept_for_strays
+  claim result.bins_in_use == held.in_use and result.missing_bins == held.missing
+
   // Each run that's shown comes from one replay of the whole history, in working time if the loop
   // has a calendar.
-  spec wall_trips = consumption.trips_to_replay(history, start, now)
-  spec measured =
-    calendar_inputs.map(it => demand.measure(wall_trips, it.supply, it.calendar, start, now))
-  spec replayed = WallClockReplay(if measured is some(paced) { paced.trips } else { wall_trips })
+  spec wall_trips = consumption.trips_to_replay(evidence.history, evidence.start, evidence.now)
+  spec measured = evidence.calendar_inputs.map(it => {
+    demand.measure(wall_trips, it.supply, it.calendar, evidence.start, evidence.now)
+  })
+
   claim every run in result.replays {
-    run
-      == if calendar_inputs is none {
-        replayed.run(run.bins)
-      } else {
-        calendar_replay.run(replayed.trips, run.bins)
-      }
+    if measured is some(paced) {
+      run == calendar_replay.run(paced.trips, run.bins)
+    } else {
+      run == WallClockReplay(wall_trips).run(run.bins)
+    }
   }
 
   claim result.real_waiting_seconds == measured.map(it => it.real_waiting)
   claim result.emptied_off_hours == measured.map(it => it.emptied_off_hours)
   claim if what_if is some(bins) { result.replays.any(run => run.bins == bins) }
   claim result.bins_consumed == wall_trips.size
-  claim result.finished_trips == history.count(bin => bin.delivered_at is not none)
-  claim result.bins_in_use == held.in_use and result.missing_bins == held.missing
+  claim result.finished_trips == evidence.history.count(bin => bin.delivered_at is not none)
 
-  // So does the advice, except that a reduction goes to the most bins that it or either count by
-  // the wall clock needs. If that's still a reduction, and the line really waited, all are kept.
-  spec spare = parts_loop.settings.value.spare_bins
-  spec first = advice.advise(replayed, result.finished_trips, result.bins_in_use, spare)
-  spec given = Advice { action: result.action, bins: result.recommended_bins }
-  spec counted = advice.check_reduction(history, start, now, result.bins_in_use, spare, :usual_time)
-  spec recounted =
-    advice.check_reduction(history, start, now, result.bins_in_use, spare, :until_overtaken)
-  spec largest = max(first.bins, max(counted.bins, recounted.bins))
-  claim if first.action != :reduce {
-    given == first and result.kept_for_strays == 0
-  } else if largest < result.bins_in_use and (result.real_waiting_seconds else 0s) > 0s {
-    given == Advice { action: :keep, bins: result.bins_in_use } and result.kept_for_strays == 0
-  } else {
-    given.bins == largest
-      and given.action is :reduce | :keep
-      and result.kept_for_strays == given.bins - max(first.bins, counted.bins)
-  }
-
-  claim result.kept_for_strays >= 0
-
-  // Without a calendar, the replay is the first count, so only the second can hold a reduction
-  // back.
-  claim if calendar_inputs is none and first.action == :reduce {
-    counted == first and given == recounted
-  }
-
-  // Even without its spares, a reduced loop has more bins than were really away at any one time,
-  // counting each stray until it was first overtaken, and more than it's expecting now.
-  spec kept = result.recommended_bins - spare
-  claim if result.action == :reduce {
-    replay.never_waits(replayed.trips, kept) and replay.never_waits(wall_trips, kept)
-  }
-
-  claim if result.action == :reduce {
-    every at: Moment {
-      if start <= at < now {
-        history.count(bin => bin.was_away(at, :until_overtaken)) < kept
-      }
-    }
-  }
-
-  claim if result.action == :reduce and start < now {
-    history.count(bin => bin.is_expected()) < kept
-  }
-
-  bins_in_use = held.in_use
-  finished_trips = history.count(bin => bin.delivered_at is not none)
-  var trips = consumption.trips_to_replay(history, start, now)
-  var real_waiting_seconds: Seconds? = none, emptied_off_hours: Size? = none
-  if calendar_inputs is some(CalendarInputs { calendar, supply }) {
-    needed = demand.measure(trips, supply, calendar, start, now)
-    real_waiting_seconds = needed.real_waiting
-    emptied_off_hours = needed.emptied_off_hours
-    trips = needed.trips
-  }
-
-  past = WallClockReplay(trips)
-
-  // A wrong calendar can make every trip look short, so a reduction has to pass the wall clock too.
-  spare_bins = parts_loop.settings.value.spare_bins
-  var advised = advice.advise(past, finished_trips, bins_in_use, spare_bins)
-  if advised.action == :reduce and calendar_inputs is not none {
-    checked = advice.check_reduction(history, start, now, bins_in_use, spare_bins, :usual_time)
-    advised = advised.at_least(checked)
-  }
-
-  without_strays = advised.bins
-  if advised.action == :reduce {
-    checked = advice.check_reduction(history, start, now, bins_in_use, spare_bins, :until_overtaken)
-    advised = advised.at_least(checked)
-  }
-
-  // A starved line empties bins only as fast as it gets them, so its scans understate its needs.
-  var kept_for_strays = advised.bins - without_strays
-  if advised.action == :reduce and real_waiting_seconds is some(waited) and waited > 0s {
-    advised = Advice { action: :keep, bins: bins_in_use }
-    kept_for_strays = 0
-  }
-
+  decision = advice.decide(evidence, held.in_use, parts_loop.settings.value.spare_bins)
+  replayed = decision.replayed
+  shown = numbers_to_show(held.in_use, decision.advice.bins, what_if)
   Recommendation {
     loop_id: parts_loop.id.value,
-    action: advised.action,
-    bins_in_use,
+    action: decision.advice.action,
+    bins_in_use: held.in_use,
     missing_bins: held.missing,
-    recommended_bins: advised.bins,
-    kept_for_strays,
-    bins_consumed: past.trips.size,
-    finished_trips,
-    real_waiting_seconds,
-    emptied_off_hours,
-    replays: numbers_to_show(bins_in_use, advised.bins, what_if).map(bins => {
-      if calendar_inputs is none { past.run(bins) } else { calendar_replay.run(past.trips, bins) }
-    }),
-  }
-}
-
-// No calendar, however wrong, leads to a reduction below what would be recommended without it.
-pub proof fn no_calendar_reduces_further(
-  parts_loop: Loop,
-  held: Stock,
-  history: [Consumed],
-  calendar_inputs: CalendarInputs,
-  start: Moment,
-  now: Moment,
-) {
-  claim if Recommendation.new(
-    parts_loop, held, history, calendar_inputs, start, now, none,
-  ) returns by_calendar
-      and Recommendation.new(parts_loop, held, history, none, start, now, none) returns without
-      and by_calendar.action == :reduce {
-    without.action == :reduce and by_calendar.recommended_bins >= without.recommended_bins
+    recommended_bins: decision.advice.bins,
+    kept_for_strays: decision.kept_for_strays,
+    bins_consumed: replayed.trips().size,
+    finished_trips: evidence.finished_trips(),
+    real_waiting_seconds: replayed.demand()?.real_waiting,
+    emptied_off_hours: replayed.demand()?.emptied_off_hours,
+    replays: shown.map(bins => replayed.run(bins)),
   }
 }
 
