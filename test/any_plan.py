@@ -4,9 +4,7 @@
 It's misled by a plan that it keeps for all loops, and by statistics from before the loop was busy.
 Both are tried here, in databases of several shapes.
 """
-import time
-
-from support.service import ALWAYS, load, running
+from support.service import ALWAYS, load, running, timed
 
 # How many factories there are, and how many loops each has.
 SHAPES = [(1, 1000), (20, 10), (100, 1), (200, 10), (600, 1)]
@@ -51,18 +49,15 @@ from generate_series({trips}, 1, -1) n, lateral (select now() - n * interval '30
 
 
 def check_reports(server, busy, situation):
-    def timed(path):
-        began = time.monotonic()
-        reply = server.call(token, factory + path)
-        took = time.monotonic() - began
-        assert took < 1, f"{path} took {took:.1f} s, with {situation}"
-        return reply
+    def report(path):
+        with timed(f"{path}, with {situation},", limit=1):
+            return server.call(token, factory + path)
 
-    assert timed(f"/loops/{busy}/stock")["missing"] == 100
-    assert timed(f"/loops/{busy}/trip-times")["whole_trip"]["trips"] == TRIPS
+    assert report(f"/loops/{busy}/stock")["missing"] == 100
+    assert report(f"/loops/{busy}/trip-times")["whole_trip"]["trips"] == TRIPS
     for calendar_id in (None, calendar):
         server.call(token, f"{factory}/loops/{busy}", {"calendar_id": calendar_id}, "PATCH")
-        advice = timed(f"/loops/{busy}/recommendation")
+        advice = report(f"/loops/{busy}/recommendation")
         assert (advice["bins_consumed"], advice["recommended_bins"]) == (TRIPS + 900, 902), advice
 
 

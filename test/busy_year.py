@@ -1,9 +1,11 @@
 #!/usr/bin/env python3
-"""Reports on the longest period, for a loop of 1,000 cards that empties a bin every minute."""
-import time
+"""A loop of 1,000 cards has emptied a bin every minute for a year.
+
+This tries its reports on the longest period, and then its scans and a reduction.
+"""
 from datetime import date, datetime, timedelta, timezone
 
-from support.service import ALWAYS, EVERY_DAY, load, running
+from support.service import ALWAYS, EVERY_DAY, load, running, timed
 
 TRIPS = 365 * 24 * 60
 
@@ -61,70 +63,92 @@ LARGEST = {
     "closed": [str(date.today() - timedelta(days=2 * n)) for n in range(1000)],
 }
 
-with running() as server:
-    factory, token = server.add_factory()
 
-    def timed(path, body=None, method=None):
-        began = time.monotonic()
-        reply = server.call(token, factory + path, body, method)
-        print(f"{time.monotonic() - began:6.3f} s  {path}")
-        return reply
+def call(path, body=None, method=None):
+    with timed(path):
+        return server.call(token, path, body, method)
 
-    bolts = {"part": "M8", "station": "Press 1", "parts_per_bin": 10**9}
-    loop = f"/loops/{timed('/loops', bolts)['id']}"
-    load(HISTORY)
 
-    assert timed(f"{loop}/stock")["delivered"]["parts"] == 10**12
-    whole_trip = timed(f"{loop}/trip-times?days=366")["whole_trip"]
+def emptied_now():
+    return {"stage": "emptied", "scanned_at": datetime.now(timezone.utc).isoformat()}
+
+
+def check_reports():
+    assert call(f"{loop}/stock")["delivered"]["parts"] == 10**12
+    whole_trip = call(f"{loop}/trip-times?days=366")["whole_trip"]
     assert (whole_trip["trips"], whole_trip["median_seconds"]) == (TRIPS, 36_000)
 
     # 600 bins are always away, one is at the line, and one is spare.
-    advice = timed(f"{loop}/recommendation?days=366")
+    advice = call(f"{loop}/recommendation?days=366")
     assert (advice["action"], advice["recommended_bins"]) == ("reduce", 602), advice
-    assert timed("/recommendations?days=366")["items"] == [advice]
+    assert call(f"{factory}/recommendations?days=366")["items"] == [advice]
 
+
+def check_calendars():
     # A line that always works and never waited needs just as many by its calendar. With one bin,
     # it would stop for the whole of each trip.
-    calendar = timed("/calendars", {**ALWAYS, "time_zone": "Europe/Berlin"})["id"]
-    timed(loop, {"calendar_id": calendar}, "PATCH")
-    paced = timed(f"{loop}/recommendation?days=366&bins=1")
+    calendar = call(f"{factory}/calendars", {**ALWAYS, "time_zone": "Europe/Berlin"})["id"]
+    call(loop, {"calendar_id": calendar}, "PATCH")
+    paced = call(f"{loop}/recommendation?days=366&bins=1")
     assert (paced["action"], paced["recommended_bins"]) == ("reduce", 602), paced
     assert (paced["real_waiting_seconds"], paced["emptied_off_hours"]) == (0, 0), paced
     assert paced["replays"][0] == {"bins": 1, "waits": TRIPS, "waiting_seconds": TRIPS * 36_000}
 
     # This calendar is wrong for the line, which shows, and leads to no further reduction.
-    timed(f"/calendars/{calendar}", LARGEST, "PATCH")
-    paced = timed(f"{loop}/recommendation?days=366")
+    call(f"{factory}/calendars/{calendar}", LARGEST, "PATCH")
+    paced = call(f"{loop}/recommendation?days=366")
     assert paced["recommended_bins"] >= 602 and paced["emptied_off_hours"] > TRIPS / 2, paced
-    assert timed("/recommendations?days=366")["items"] == [paced]
-    timed(loop, {"calendar_id": None}, "PATCH")
+    assert call(f"{factory}/recommendations?days=366")["items"] == [paced]
+    call(loop, {"calendar_id": None}, "PATCH")
 
+
+def check_strays():
     # 10 strays were away at once in the replay, and 24 in the second count.
     load(STRAYS)
-    advice = timed(f"{loop}/recommendation?days=366")
+    advice = call(f"{loop}/recommendation?days=366")
     assert (advice["recommended_bins"], advice["kept_for_strays"]) == (626, 14), advice
     for n in range(200):
         server.call(token, f"{factory}/cards/stray-{n}/retire", {})
-    assert timed("/recommendations?days=366")["items"] == [{**advice, "missing_bins": 0}]
+    assert call(f"{factory}/recommendations?days=366")["items"] == [{**advice, "missing_bins": 0}]
 
+
+def check_repeats():
     load(REPEATS)
-    latest = timed("/cards/bin-0/scans")["items"][0]
+    latest = call(f"{factory}/cards/bin-0/scans")["items"][0]
     again = {"stage": "emptied", "scanned_at": latest["scanned_at"]}
-    assert timed("/cards/bin-0/scans", again)["outcome"] == "repeated"
+    assert call(f"{factory}/cards/bin-0/scans", again)["outcome"] == "repeated"
 
+
+def check_overtaking():
     # The newest bins are used first, so they overtake all but those in their own batch.
     for n in range(3):
-        scan = {"stage": "emptied", "scanned_at": datetime.now(timezone.utc).isoformat()}
-        assert timed(f"/cards/bin-{n}/scans", scan)["outcome"] == "ordered"
-    assert timed(f"{loop}/stock")["missing"] == 992
-    assert len(timed("/missing")["items"]) == 200
-    assert len(timed("/refills?status=open")["items"]) == 3
+        assert call(f"{factory}/cards/bin-{n}/scans", emptied_now())["outcome"] == "ordered"
+    assert call(f"{loop}/stock")["missing"] == 992
+    assert len(call(f"{factory}/missing")["items"]) == 200
+    assert len(call(f"{factory}/refills?status=open")["items"]) == 3
 
+
+def check_reduction():
     # The rest are emptied together, later than those three, and one call retires all but one card.
-    scan = {"stage": "emptied", "scanned_at": datetime.now(timezone.utc).isoformat()}
+    scan = emptied_now()
     rest = [f"bin-{n}" for n in range(999, 2, -1)]
     for code in rest:
         server.call(token, f"{factory}/cards/{code}/scans", scan)
-    reduced = timed(f"{loop}/reduce", {"bins": 1})
+    reduced = call(f"{loop}/reduce", {"bins": 1})
     assert reduced == {"retired": sorted(rest) + ["bin-2", "bin-1"], "bins_in_use": 1}, reduced
-    assert [each["card_code"] for each in timed("/refills?status=open")["items"]] == ["bin-0"]
+    refills = call(f"{factory}/refills?status=open")["items"]
+    assert [refill["card_code"] for refill in refills] == ["bin-0"]
+
+
+with running() as server:
+    factory, token = server.add_factory()
+    loop = server.add_loop(token, factory, parts_per_bin=10**9)
+    load(HISTORY)
+
+    # Each of these goes on from where the last one left the loop.
+    check_reports()
+    check_calendars()
+    check_strays()
+    check_repeats()
+    check_overtaking()
+    check_reduction()

@@ -15,8 +15,7 @@ analyze card, refill
 
 with running() as server:
     factory, token = server.add_factory()
-    bolts = {"part": "M8", "station": "Press 1", "parts_per_bin": 50}
-    loop = f"{factory}/loops/{server.call(token, f'{factory}/loops', bolts)['id']}"
+    loop = server.add_loop(token, factory)
     load(CARDS)
 
     first = server.call(token, f"{loop}/reduce", {"bins": 1}, key="bolts-down-to-one")

@@ -5,9 +5,8 @@ Postgres may keep a statement's plan from the sixth time that a connection runs 
 """
 import http.client
 import json
-import time
 
-from support.service import ALWAYS, load, running
+from support.service import ALWAYS, load, running, timed
 
 # The first loop has 1,000 cards and a trip for each minute of a year, and the rest have 10 and 50.
 HISTORY = """
@@ -39,12 +38,11 @@ with running() as server:
     def ask(loop, route):
         factory, token = factories[loop - 1]
         path = factory + route.format(loop)
-        began = time.monotonic()
-        connection.request("GET", path, headers={"Authorization": f"Bearer {token}"})
-        reply = connection.getresponse()
-        body = json.load(reply)
-        took = time.monotonic() - began
-        assert reply.status == 200 and took < 1, (path, reply.status, took)
+        with timed(path, limit=1):
+            connection.request("GET", path, headers={"Authorization": f"Bearer {token}"})
+            reply = connection.getresponse()
+            body = json.load(reply)
+        assert reply.status == 200, (path, reply.status)
         return body["items"][0] if "items" in body else body
 
     def ask_in_turn(route):

@@ -12,8 +12,7 @@ start = datetime.now(timezone.utc) - timedelta(days=1)
 
 with running(0) as one, running(1) as other, ThreadPoolExecutor(8) as pool:
     factory, token = one.add_factory()
-    bolts = {"part": "M8", "station": "Press 1", "parts_per_bin": 50}
-    loop = f"{factory}/loops/{one.call(token, f'{factory}/loops', bolts)['id']}"
+    loop = one.add_loop(token, factory)
     for code in CODES:
         card = {"code": code, "stage": "delivered", "since": start.isoformat()}
         one.call(token, f"{loop}/cards", card)

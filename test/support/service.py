@@ -22,6 +22,18 @@ def load(statements):
     subprocess.run(["psql", "-Xq", os.environ["DATABASE_URL"], "-c", statements], check=True)
 
 
+@contextlib.contextmanager
+def timed(what, limit=None):
+    """Fails unless its block takes under `limit` seconds. With no limit, it prints the time."""
+    began = time.monotonic()
+    yield
+    took = time.monotonic() - began
+    if limit is None:
+        print(f"{took:6.3f} s  {what}")
+    else:
+        assert took < limit, f"{what} took {took:.1f} s"
+
+
 class Service:
     def __init__(self, port):
         self.port = port
@@ -48,6 +60,12 @@ class Service:
         account = self.call(ADMIN_TOKEN, "/accounts", engineer)["id"]
         token = self.call(ADMIN_TOKEN, f"/accounts/{account}/token", {})["token"]
         return f"/factories/{factory}", token
+
+    def add_loop(self, token, factory, parts_per_bin=50):
+        """Returns the path of a new loop of M8 bolts."""
+        bolts = {"part": "M8", "station": "Press 1", "parts_per_bin": parts_per_bin}
+        loop = self.call(token, f"{factory}/loops", bolts)["id"]
+        return f"{factory}/loops/{loop}"
 
 
 @contextlib.contextmanager
