@@ -79,6 +79,7 @@ pub spec fn replayed(trips: [Trip], bins: Bins) -> Line {
 
 // Adds to the line's waiting for as long as all of the bins are away.
 spec fn stand_still(back_at: [Moment], bins: Bins, due_at: Moment, waited: Duration) -> Duration {
+  // No two Moments are more than 1 << 60 microseconds apart, so every bin is back by then.
   decreases (1 << 60) - waited.micros()
   claim result >= waited and later(back_at, due_at.micros() + result.micros()) < bins
   claim every at: Int {

@@ -121,8 +121,19 @@ fn refill(loop_id: Int, emptied_at: Int) -> sql.Statement {
     """
 }
 
+// ## Upgrades
+// These tests start from the migrations that an older version had, and the server runs the rest.
+
+// The last of these is add_spare_bins, so ids are still serial.
+fn before_ids_were_times() -> [db.Step] { Migrations.steps[..13] }
+
+// The last is note_overtaking_at_cancel, so there's no first_overtaken_at yet.
+fn before_first_overtakings() -> [db.Step] { Migrations.steps[..24] }
+
+// The last is note_first_overtaking, so there are no calendars yet, and no joined_full_at.
+fn before_joinings() -> [db.Step] { Migrations.steps[..26] }
+
 test "rows from before ids were times keep their ids, and are listed before new ones" {
-  first_release = Migrations.steps[..13]
   old_rows: Sql = """
     insert into factory (name) values ('North');
     insert into parts_loop (factory_id, part, station, parts_per_bin) values (1, 'M8', 'Press', 50);
@@ -132,7 +143,7 @@ test "rows from before ids were times keep their ids, and are listed before new 
     insert into refill (factory_id, loop_id, card_code, is_first_fill, emptied_at, collected_at)
     values (1, 1, 'old', false, '2027-01-01Z', '2027-01-02Z')
     """
-  test_db.run(service.main, first_release, inserts: [old_rows], () => {
+  test_db.run(service.main, before_ids_were_times(), inserts: [old_rows], () => {
     factory = staff_factory(1, "North")
     expect factory.scan("old", "delivered", 10).int_at("card.id") == 1
     expect factory.add_loop().add_card("new", "emptied").int_at("id") > minute(0).micros()
@@ -154,7 +165,7 @@ test "a stray that was first overtaken before such times were kept takes the med
     insert into refill (factory_id, loop_id, card_code, is_first_fill, emptied_at)
     values (1, 1, 'old', false, '2027-02-01Z')
     """
-  test_db.run(service.main, Migrations.steps[..24], inserts: [old_rows], () => {
+  test_db.run(service.main, before_first_overtakings(), inserts: [old_rows], () => {
     factory = staff_factory(1, "North")
     bolts = TestLoop { factory, id: 1, path: "{factory.path}/loops/1" }
     for i in 0..5 { _ = bolts.add_card("bin{i}") }
@@ -184,7 +195,7 @@ const cards_without_joinings: Sql = """
   """
 
 test "a card keeps the time when it joined on a full bin, and so does an old one that hadn't moved" {
-  test_db.run(service.main, Migrations.steps[..26], inserts: [cards_without_joinings], () => {
+  test_db.run(service.main, before_joinings(), inserts: [cards_without_joinings], () => {
     factory = staff_factory(1, "North")
     nuts = factory.add_loop("nuts")
     _ = nuts.add_card("full", since: hour)
@@ -199,7 +210,7 @@ test "a card keeps the time when it joined on a full bin, and so does an old one
 }
 
 test "an old card was at the line from the period's start, unless its joining is still known" {
-  test_db.run(service.main, Migrations.steps[..26], inserts: [cards_without_joinings], () => {
+  test_db.run(service.main, before_joinings(), inserts: [cards_without_joinings], () => {
     factory = staff_factory(1, "North")
     bolts = TestLoop { factory, id: 1, path: "{factory.path}/loops/1" }
     _ = bolts.set("calendar_id", factory.add_calendar())

@@ -72,7 +72,8 @@ fn add_routes(edit router: http.Router<Text>) {
   missing.add_routes(edit router)
   stock.add_routes(edit router)
 
-  // A year of a busy loop is half a million trips, and a page of those nears the usual CPU limit.
+  // A year of a busy loop is half a million trips, and sorting their times nears the usual CPU
+  // limit.
   router.with(http.Options { cpu: 1s }, reports => trip_times.add_routes(edit reports))
 
   // Replaying such a year by a calendar takes most of a second, and a page has up to 20 loops. One
