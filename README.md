@@ -1,26 +1,116 @@
 # Cards in the Parts Loop
 
-An HTTP service on Postgres that follows reusable parts bins around a factory, finds the ones that have gone missing, and recommends how many each loop needs.
+This is an HTTP service that follows reusable parts bins around a factory. It finds the ones that have gone missing, and recommends how many bins each part needs. With too few, the production line waits for parts. With too many, stock sits idle.
+
+## Bins, cards and loops
+A **bin** is a reusable box of one kind of part, such as 50 bolts. The production line, or just **the line**, takes its parts from full bins. Emptying a bin is the signal to fill it again, and the order to do that is a **refill**.
+
+Each bin carries a **card** with a code. People **scan** the card as the bin reaches each of four **stages**: it's `emptied` at the line, `collected` by the supplier, `filled`, and `delivered` back to the line. Once around is a **trip**, and the bin is **away** from its emptying until its delivery.
+
+A **loop** is the bins that carry one part to one station on the line, around and around. To give a loop another bin, you add a card. If that bin starts empty, its first trip is its **first fill**. To take a bin out, you **retire** its card while it's empty. A card is **active** until then, and an active card's bin is **in use** unless it has gone missing.
+
+The **integrator** runs the service, and sets up factories and their accounts. A factory's **engineers** set up its loops and decide how many bins they have. Its **operators** and **suppliers** scan the cards.
 
 ## Running it
-`stet build` writes the program to tmp/main. It needs Postgres 14 or later, named by `DATABASE_URL`, and makes its own tables. `ADMIN_TOKEN` is the integrator's token, of at least 16 bytes. It listens on `HOST` and `PORT`, by default 127.0.0.1:8080, and any number of copies can share a database. If `DATABASE_URL` isn't set, this starts a development database:
+`stet build` writes the program to tmp/main. It needs Postgres 14 or later, named by `DATABASE_URL`, and makes its own tables. `ADMIN_TOKEN` is the integrator's token, of at least 16 bytes. It listens on `HOST` and `PORT`, by default 127.0.0.1:8080, and any number of copies can share a database.
 
-    export ADMIN_TOKEN=$(openssl rand -hex 16)
-    kit/bin/with-database tmp/main &
+## An example: are six bins too many?
+Run these commands in one shell, from the project's folder. They need curl, jq and openssl. Leave `DATABASE_URL` unset, so that they start a new development database, whose ids begin at 1.
 
-Once it's ready, set up a factory, an engineer, a loop and a card, and then empty the bin. The ids are those of a new database.
+```sh
+stet build
+export ADMIN_TOKEN=$(openssl rand -hex 16)
+DATA=$(mktemp -d) kit/bin/with-database tmp/main > tmp/server.log 2>&1 &
+curl -s --retry 60 --retry-delay 1 --retry-connrefused 127.0.0.1:8080/healthz > /dev/null
+```
 
-    call() { curl -s "127.0.0.1:8080$2" -H "Authorization: Bearer $1" ${3:+--json "$3"}; echo; }
-    call $ADMIN_TOKEN /factories '{"name": "North"}'
-    call $ADMIN_TOKEN /accounts '{"factory_id": 1, "name": "Ann", "role": "engineer"}'
-    ANN=$(call $ADMIN_TOKEN /accounts/1/token '{}' | jq -r .token)
+The integrator sets up a factory and its engineer, Ann, and gets a token for her. `call` sends a POST if it's given a body, and otherwise a GET.
 
-    call $ANN /factories/1/loops '{"part": "M8 bolt", "station": "Press 1", "parts_per_bin": 50}'
-    call $ANN /factories/1/loops/1/cards '{"code": "M8-01", "stage": "delivered", "since": "2027-01-04T06:00:00Z"}'
-    call $ANN /factories/1/cards/M8-01/scans '{"stage": "emptied", "scanned_at": "'$(date -u +%FT%TZ)'"}'
-    call $ANN '/factories/1/refills?status=open'
-    call $ANN /factories/1/loops/1/stock
-    call $ANN /factories/1/recommendations
+```sh
+call() { curl -s "127.0.0.1:8080$2" -H "Authorization: Bearer $1" ${3:+--json} ${3:+"$3"}; echo; }
+call $ADMIN_TOKEN /factories '{"name": "North"}'
+call $ADMIN_TOKEN /accounts '{"factory_id": 1, "name": "Ann", "role": "engineer"}'
+ANN=$(call $ADMIN_TOKEN /accounts/1/token '{}' | jq -r .token)
+```
+```json
+{"id":1,"name":"North"}
+{"id":1,"factory_id":1,"name":"Ann","role":"engineer"}
+```
+
+Ann sets up a loop for bolts, and gives it six cards, whose bins were full at the line a day ago. `at` gives the time a number of minutes after that. The reply shows the loop with its default settings.
+
+```sh
+START=$(($(date +%s) - 24 * 3600))
+at() { jq -n "$START + $1 * 60 | todate"; }
+
+call $ANN /factories/1/loops '{"part": "M8 bolt", "station": "Press 1", "parts_per_bin": 50}'
+for code in A B C D E F; do
+  call $ANN /factories/1/loops/1/cards '{"code": "'$code'", "stage": "delivered", "since": '$(at 0)'}'
+done > /dev/null
+```
+```json
+{"id":1,"part":"M8 bolt","station":"Press 1","parts_per_bin":50,"missing_after":3,"batch_seconds":300,"spare_bins":1}
+```
+
+An hour later, bin A makes a trip of 90 minutes. Its first scan orders a refill, and the others move it on. Operators and suppliers would usually send these, but an engineer may too.
+
+```sh
+scan() { call $ANN /factories/1/cards/$1/scans '{"stage": "'$2'", "scanned_at": '$(at $3)'}'; }
+trip() {
+  scan $1 emptied $2
+  scan $1 collected $(($2 + 20))
+  scan $1 filled $(($2 + 60))
+  scan $1 delivered $(($2 + 90))
+}
+trip A 60 | jq -c '{outcome, stage: .card.stage}'
+```
+```json
+{"outcome":"ordered","stage":"emptied"}
+{"outcome":"moved","stage":"collected"}
+{"outcome":"moved","stage":"filled"}
+{"outcome":"moved","stage":"delivered"}
+```
+
+The line goes on emptying a bin every hour, until there have been 12 trips. Then Ann asks for a recommendation.
+
+```sh
+minute=120
+for code in B C D E F A B C D E F; do
+  trip $code $minute > /dev/null
+  minute=$((minute + 60))
+done
+call $ANN /factories/1/loops/1/recommendation | jq -c 'del(.replays), .replays[]'
+```
+```json
+{"loop_id":1,"action":"reduce","bins_in_use":6,"missing_bins":0,"recommended_bins":4,"kept_for_strays":0,"bins_consumed":12,"finished_trips":12}
+{"bins":2,"waits":11,"waiting_seconds":19800}
+{"bins":3,"waits":0,"waiting_seconds":0}
+{"bins":4,"waits":0,"waiting_seconds":0}
+{"bins":5,"waits":0,"waiting_seconds":0}
+{"bins":6,"waits":0,"waiting_seconds":0}
+{"bins":7,"waits":0,"waiting_seconds":0}
+{"bins":8,"waits":0,"waiting_seconds":0}
+```
+
+The advice is to `reduce` the loop from six bins to four. To find that, the service **replays** the 12 trips with other numbers of bins. A bin leaves every hour and is away for 90 minutes, so two are away together for half of each hour. With only two bins, the line would have waited 11 times, for 5.5 hours in all. Three would always have left it a bin, and the loop's `spare_bins` adds one more. No bin is missing, so none has to be kept to allow for that.
+
+A card can only be retired while its bin is empty. So as the next two bins are emptied, Ann carries out the reduction, which retires their cards and cancels their refills. The advice is then to keep the four that are left.
+
+```sh
+for code in A B; do scan $code emptied $((24 * 60)); done > /dev/null
+call $ANN /factories/1/loops/1/reduce '{"bins": 4}'
+call $ANN /factories/1/loops/1/recommendation | jq -c '{action, recommended_bins}'
+```
+```json
+{"retired":["A","B"],"bins_in_use":4}
+{"action":"keep","recommended_bins":4}
+```
+
+This stops the server and its database.
+
+```sh
+kill $!
+```
 
 ## Routes
 Bodies are JSON, and times are RFC 3339. An error has `error`, and may have a `code` or a `field`. A list has `items`, and a `next` to pass as `?after=` if there are more. It also takes `?limit=`. A write may be retried under an `Idempotency-Key` header. Optional inputs are in brackets.
@@ -70,11 +160,11 @@ The 409 is `out_of_order`, and asks for the missed step to be scanned first. The
 
 **Missing cards.** A card is overtaken when another reaches its stage more than `batch_seconds` after it did, and leaves first. After `missing_after` of those it's missing, until it moves, is found or is retired. A missing card stays in its stage, but its parts aren't counted as stock, and its bin isn't one of those in use. A card on its first fill overtakes nothing, up to and including the scan that delivers it, though it can be overtaken.
 
-**Recommendations.** The replay empties each bin when it really was emptied, and brings it back when it really came. The line waits whenever all of the bins are away. The `action` is `increase` if the bins in use would have left it waiting, and `reduce` if there are more than the fewest that never wait plus `spare_bins`. Both recommend that sum. Otherwise it's `keep`. But `reduce` and `keep` need 10 finished trips in the period, and at least one for each bin in use, and are `too_few_trips` without them. An increase needs only that a bin was consumed. `replays` shows the waits with numbers of bins near today's and the recommended one. Nothing changes until the engineer adds or retires cards.
+**Recommendations.** A recommendation is drawn from a period, which is the last 30 days unless you pass `days`. Without a calendar, it goes by the wall clock, so nights and weekends count like any other time. The replay empties each bin when it really was emptied, and brings it back when it really came. The line waits whenever all of the bins are away. The `action` is `increase` if the bins in use would have left it waiting, and `reduce` if there are more than the fewest that never wait plus `spare_bins`. Both recommend that sum. Otherwise it's `keep`. But `reduce` and `keep` need 10 finished trips in the period, and at least one for each bin in use, and are `too_few_trips` without them. An increase needs only that a bin was consumed. `replays` shows the waits with numbers of bins near today's and the recommended one. Nothing changes until the engineer adds or retires cards.
 
-**Strays.** A bin is stray if its card is missing, or had been overtaken when it was retired. The replay gives its undelivered trip the median time, so that a loss isn't taken for slow supply. That can hide a stoppage, so a reduction is checked against a second count, in which a stray is away until it was first overtaken, or for the median time if that's longer. The advice is `reduce` to the fewest bins that never wait in that count plus `spare_bins`, if that's below `bins_in_use`, and otherwise `keep`. `kept_for_strays` is how many more bins are recommended than without this check. The check never asks for an increase, and doesn't change the waits in `replays`.
+**Strays.** A bin is stray if its card is missing, or had been overtaken when it was retired. The replay gives its undelivered trip the median time, so that a loss isn't taken for slow supply. Counting the bins that were away like that, by the wall clock, is the first count. It can hide a stoppage, so a reduction is checked against a second count, in which a stray is away until it was first overtaken, or for the median time if that's longer. The advice is `reduce` to the fewest bins that never wait in that count plus `spare_bins`, if that's below `bins_in_use`, and otherwise `keep`. `kept_for_strays` is how many more bins are recommended than without this check. The check never asks for an increase, and doesn't change the waits in `replays`.
 
-**Calendars.** A shift is like `{"days": ["mon", "tue"], "from": "06:00", "to": "22:00"}`, and a closed date like `2026-12-25`. `from` is before `to`, which may be `24:00`, so a night shift is written as two. Shifts may overlap. A moment is working time if the local clock then shows a time in one of that day's shifts, including `from` but not `to`, and the local date isn't closed. A loop's `calendar_id` changes only its recommendation, and `null` clears it.
+**Calendars.** A calendar says when a loop's line works, so that its time off isn't taken for waiting. A shift is like `{"days": ["mon", "tue"], "from": "06:00", "to": "22:00"}`, and a closed date like `2026-12-25`. `from` is before `to`, which may be `24:00`, so a night shift is written as two. Shifts may overlap. A moment is working time if the local clock then shows a time in one of that day's shifts, including `from` but not `to`, and the local date isn't closed. A loop's `calendar_id` changes only its recommendation, and `null` clears it.
 
 **Real waiting.** A bin is at the line from its delivery, or its joining as `delivered`, until it's next emptied. A missing card's present stay doesn't count. Where old data lacks when a card joined, it was there from the period's start. With a calendar, a recommendation has `real_waiting_seconds`, which is the working time with no bin at the line, from the start of the first replayed trip until now. It also has `emptied_off_hours`, which is how many bins were emptied in the period but outside working time. If that's large, the calendar is wrong.
 
@@ -112,6 +202,8 @@ NOTES.md has the finer rules.
 - **Nothing limits how many requests an account sends.**
 
 ## What's proved, checked and tested
+A rule that's proved holds for every input, and `stet prove` checks that. One that's only tested has been tried on chosen or generated cases, by `stet test --scripts`.
+
 Each proof takes it that the request isn't refused, and that the right data was loaded. Which rows a SQL statement reads or writes is only tested.
 
 **Proved of scans and retirement:**
@@ -152,7 +244,7 @@ Each proof takes it that the request isn't refused, and that the right data was 
 - A card has one open refill if it's active and away from the line, and otherwise none. It never has two refills for one emptying.
 - A refill has its card's loop and time of emptying, and never changes once it's delivered or canceled.
 
-**Only tested:**
+**These are only tested:**
 - Which requests are refused, and which scans move a card on in its trip.
 - Loading and saving, including which refills are loaded for a replay, which cards are in use, missing or stray, when each was first overtaken, and when bins came to the line. src/model.tests compares those with a plain model.
 - Which cards a scan overtakes, and that no scan of a first fill counts against another card.
